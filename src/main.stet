@@ -1,0 +1,49 @@
+// balance MATCHUPS
+//
+// Reads the files and prints the report. No other module reaches the outside world.
+import cli
+import io
+import system
+import ./matchup_file
+import ./sheet { Refusal }
+
+// Finds the mix of factions that expert players would choose.
+data Options {
+  matchups: cli.File,  // a CSV table of how often each row's faction beats each column's
+}
+
+Options is cli.Cli { matchups as "MATCHUPS" }
+
+type Failure = refused(file: Text, Refusal) | unreadable(io.Error) | output_lost(io.Error)
+
+fn load<T: Owned>(file: cli.File, parse: fn(Str) -> T fails Refusal) -> T {
+  text = io.read_text(file.path()) catch e { fail Failure.unreadable(e) }
+  parse(text) catch refusal { fail Failure.refused(file.text(), refusal) }
+}
+
+fn run(options: Options) {
+  game = load(options.matchups, text => matchup_file.read(text))
+  output = "The win rates of {game.names.size} factions add up.\n"
+  io.write_stdout(output) catch e { fail Failure.output_lost(e) }
+}
+
+// Prints the failure on standard error, and returns the exit code.
+fn report_failure(failure: Failure) -> u8 {
+  match failure {
+    :refused(file, refusal) => {
+      for problem in refusal.problems {
+        Log.line("balance: {system.unquoted_line("{file}: {problem}")}")
+      }
+
+      1
+    }
+    :unreadable(e) => io.report(2, "balance: {e}")
+    :output_lost(e) => io.report(3, "balance: the report is incomplete: {e}")
+  }
+}
+
+fn main() -> u8 {
+  options = cli.read<Options>("balance") catch e { return cli.report(e) }
+  run(options) catch failure { return report_failure(failure) }
+  0
+}

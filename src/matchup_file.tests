@@ -1,0 +1,48 @@
+fn problems_in(text: Str) -> List<Text> {
+  _ = read(text) catch refusal { return refusal.problems }
+  []
+}
+
+test "reads a table as a spreadsheet exports it, with its rows in any order" {
+  game = read(
+    "\u{feff}Faction, Elves ,\"Orcs, Wild\"\r\n\"orcs, wild\",47.5 %,-\r\nElves,,52.5%\r\n,,\r\n"
+  )
+  expect game.names == ["Elves", "Orcs, Wild"]
+  expect game.matchups.rates == [[50, 52.5], [47.5, 50]]
+}
+
+test "every matchup that doesn't add up is reported" {
+  expect problems_in(",A,B,C\nA,,55,10\nB,46,51,0\nC,90,99.9,\n") == [
+    "A against B (55%) and B against A (46%) add up to 101%, not 100%",
+    "B against itself must be 50%, but is 51%",
+    "B against C (0%) and C against B (99.9%) add up to 99.9%, not 100%",
+  ]
+}
+
+test "rates have to add up to the last decimal place" (rate: Rate, error: i8) {
+  opposing = 100 - rate + matchups.Points.units(error)
+  problems = problems_in(",A,B\nA,,{rate}\nB,{opposing},\n")
+  expect problems.size == if error == 0 { 0 } else { 1 }
+}
+
+test "a rate that isn't a percentage is refused, and never rounded" {
+  cell = each("", "-", "half", "-1", "100.1", "50.0000000000000001", "1e99")
+  expect problems_in(",A,B\nA,,{cell}\nB,50,\n") == [
+    "line 2: A against B: expected a win rate from 0 to 100, with at most 15 decimal places, "
+      + "but found \"{cell}\"",
+  ]
+}
+
+expect problems_in("\n") == ["the file is empty"]
+expect problems_in(";A;B\n") == ["line 1: expected the factions' names, separated by commas"]
+expect problems_in(",A,a\n") == ["line 1: a is named twice"]
+expect problems_in(",A,\n") == ["line 1: the name in column 3 is empty"]
+
+expect problems_in(",A\u{1b}\n")
+  == ["line 1: the name in column 2 has a line break or a control character"]
+
+expect problems_in(",A,B\nA,50\n") == ["line 2: expected 3 cells, but found 2"]
+expect problems_in(",A,B\nA,50,50\n") == ["B has no row"]
+expect problems_in(",A\nA,50\n\nA,50\n") == ["line 4: A already has a row"]
+expect problems_in(",A\nB,50\n") == ["line 2: B isn't in the header"]
+expect problems_in(",A\n\"A,50\n") == ["line 2: a quote isn't closed"]

@@ -1,0 +1,53 @@
+// What the input files have in common: rows of CSV cells, names and percentages.
+import csv
+import unicode
+import ./matchups { Points }
+
+// Why a file is refused, with a line of text for each problem.
+pub data Refusal { problems: List<Text> }
+
+pub data Row { line: Size, cells: List<Text> }
+
+pub fn refusal(problem: Str) -> Refusal { Refusal { problems: [problem] } }
+
+pub fn Row.refusal(self, problem: Str) -> Refusal { refusal("line {@line}: {problem}") }
+
+// Returns the first row and the rest, with every cell trimmed. Rows of empty cells, which
+// spreadsheets leave behind, are dropped. Every other row has to be as long as the first.
+pub fn read(text: Str) -> (Row, List<Row>) {
+  var reader = csv.reader(text, ','), rows = List<Row>()
+  while reader.next() catch e { fail refusal("line {e.line}: {e.kind.message()}") } {
+    cells = reader.row.map(cell => Text(unicode.trim(cell)))
+    if cells.any(cell => not cell.is_empty()) { rows.push(Row { line: reader.line, cells }) }
+  }
+
+  if rows.is_empty() { fail refusal("the file is empty") }
+  header = rows.remove(0)
+  for row in rows {
+    if row.cells.size != header.cells.size {
+      fail row.refusal("expected {header.cells.size} cells, but found {row.cells.size}")
+    }
+  }
+
+  (header, rows)
+}
+
+// Returns the name in this column, which is then safe to print.
+pub fn Row.name(self, column: Size) -> Text {
+  name = @cells[column]
+  if name.is_empty() { fail @refusal("the name in column {column + 1} is empty") }
+  if name.char_list().any(char => char.is_unsafe_to_print()) {
+    fail @refusal("the name in column {column + 1} has a line break or a control character")
+  }
+
+  name
+}
+
+// Names match whatever their case.
+pub fn find_name(names: [Text], name: Str) -> Size? {
+  key = unicode.name_key(name)
+  names.find_where(known => unicode.name_key(known) == key)
+}
+
+// Reads a cell such as 55, 52.5% or -3.
+pub fn read_points(cell: Str) -> Points? { Points.read(unicode.trim(cell.trim_suffix("%"))) }
