@@ -1,0 +1,72 @@
+// A mix of factions, in exact arithmetic: no verdict in the report depends on a rounding error.
+import big { Integer }
+import ./matchups { Matchups, Rate }
+
+// Each faction is played `weights[faction]` times out of `total`.
+pub type Mix { pub readonly weights: List<Integer>, pub readonly total: Integer }
+  claim every weight in @weights { weight.value() >= 0 }
+  claim @total.value() == @weights.sum(weight => weight.value()) and @total.value() > 0
+
+pub fn Mix.new(take weights: List<Integer>) -> Mix {
+  require weights.all(weight => weight.sign() >= 0) and weights.any(weight => weight.sign() > 0)
+  claim result.weights == old weights
+
+  var total = Integer.from_int(0)
+  for weight in weights { total = total.add(weight) }
+  Mix { weights, total }
+}
+
+pub fn Mix.plays(self, faction: Size) -> Bool {
+  claim result == (@weights[faction].value() > 0)
+
+  @weights[faction].sign() > 0
+}
+
+pub fn Mix.plays_same_as(self, other: Mix) -> Bool {
+  require @weights.size == other.weights.size
+  claim result == every faction in 0..@weights.size { @plays(faction) == other.plays(faction) }
+
+  for faction in 0..@weights.size {
+    if @plays(faction) != other.plays(faction) { return false }
+  }
+
+  true
+}
+
+// The factions that have a share, in the table's order.
+pub fn Mix.played(self) -> List<Size> {
+  var played = List<Size>()
+  for faction in 0..@weights.size {
+    if @plays(faction) { played.push(faction) }
+  }
+
+  played
+}
+
+// The mix's win rate against the opponent, in a Rate's units, times the mix's total.
+pub spec fn Mix.wins(self, matchups: Matchups, opponent: Int) -> Int {
+  range_list(0, @weights.size).sum(faction => {
+    @weights[faction].value() * matchups.rates[faction][opponent].units
+  })
+}
+
+pub fn Mix.count_wins(self, matchups: Matchups, opponent: Size) -> Integer {
+  require @weights.size == matchups.size() and opponent < matchups.size()
+  claim result.value() == @wins(matchups, opponent)
+
+  var wins = Integer.from_int(0)
+  for faction in 0..@weights.size {
+    wins = wins.add(@weights[faction].mul_int(matchups.rates[faction][opponent].units))
+  }
+
+  wins
+}
+
+// Returns -1, 0 or 1 as the mix wins less often than `rate` against the opponent, exactly as often
+// or more often.
+pub fn Mix.compare_wins(self, matchups: Matchups, opponent: Size, rate: Rate) -> Int {
+  require @weights.size == matchups.size() and opponent < matchups.size()
+  claim result == (@wins(matchups, opponent) - @total.value() * rate.units).sign()
+
+  @count_wins(matchups, opponent).compare(@total.mul_int(rate.units))
+}
