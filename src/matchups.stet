@@ -41,5 +41,11 @@ pub fn Matchups.of(take rates: List<List<Rate>>) -> Matchups? {
 // The number of factions.
 pub fn Matchups.size(self) -> Size { @rates.size }
 
+// A win rate as a whole number, for sums in claims.
+pub spec fn Matchups.units(self, faction: Int, opponent: Int) -> Int {
+  is_listed = 0 <= faction < @rates.size and 0 <= opponent < @rates.size
+  if is_listed { @rates[faction][opponent].units } else { 0 }
+}
+
 // Writes 52.5 and 50, with no needless zeros.
 pub fn points_text(points: Points) -> Text { points.text().without_trailing_zeros() }

@@ -43,11 +43,15 @@ pub fn Mix.played(self) -> List<Size> {
   played
 }
 
+pub spec fn Mix.weight(self, faction: Int) -> Int {
+  claim result >= 0
+
+  if 0 <= faction < @weights.size { @weights[faction].value() } else { 0 }
+}
+
 // The mix's win rate against the opponent, in a Rate's units, times the mix's total.
 pub spec fn Mix.wins(self, matchups: Matchups, opponent: Int) -> Int {
-  range_list(0, @weights.size).sum(faction => {
-    @weights[faction].value() * matchups.rates[faction][opponent].units
-  })
+  range_list(0, @weights.size).sum(faction => @weight(faction) * matchups.units(faction, opponent))
 }
 
 pub fn Mix.count_wins(self, matchups: Matchups, opponent: Size) -> Integer {

@@ -17,3 +17,32 @@ pub fn ratio(mix: Mix) -> List<Int> {
     weight.magnitude.div_rem(common)?.quotient.to_integer().to_int() else panic("a small ratio")
   })
 }
+
+// Few values make ties likely, and those are the solver's hardest cases.
+pub table Edge | rate: Rate {
+  level        | 50
+  ahead        | 55
+  behind       | 45
+  far_ahead    | 60
+  far_behind   | 40
+}
+
+pub type FactionCount = Int where 1 <= it <= 7
+
+// A table whose rates above the diagonal are the first of these.
+pub fn matchups_from(size: FactionCount, upper_rates: [Rate]) -> Matchups {
+  var rates = List.filled(size, List<Rate>.filled(size, 50)), next = 0
+  for a in 0..size {
+    for b in a + 1..size {
+      rates[a][b] = upper_rates[next]
+      rates[b][a] = 100 - upper_rates[next]
+      next += 1
+    }
+  }
+
+  matchups_of(rates)
+}
+
+pub fn tied_matchups(size: FactionCount, edges: [Edge; 21]) -> Matchups {
+  matchups_from(size, edges.map(edge => edge.rate))
+}

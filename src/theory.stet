@@ -1,0 +1,150 @@
+// What the report's words mean, and the game theory that lets a short check stand for them. None of
+// this runs.
+import ./matchups { Matchups, even }
+import ./mixes { Mix }
+
+// Nobody can gain by switching: the mix wins at least half of its games against every faction.
+pub spec fn is_equilibrium(mix: Mix, matchups: Matchups) -> Bool {
+  mix.weights.size == matchups.rates.size and every opponent in 0..mix.weights.size {
+    mix.wins(matchups, opponent) >= mix.total.value() * even.units
+  }
+}
+
+// The mix is an equilibrium, and no other one uses a faction that it leaves out.
+pub spec fn is_widest_equilibrium(mix: Mix, matchups: Matchups) -> Bool {
+  is_equilibrium(mix, matchups) and every other: Mix {
+    if is_equilibrium(other, matchups) { plays_all_of(mix, other) }
+  }
+}
+
+spec fn plays_all_of(mix: Mix, other: Mix) -> Bool {
+  every faction in 0..other.weights.size { mix.weight(faction) > 0 or other.weight(faction) == 0 }
+}
+
+// A faction that loses to one equilibrium, the witness, has no share in any.
+pub proof fn is_widest_by_witness(witness: Mix, mix: Mix, matchups: Matchups) {
+  require is_equilibrium(witness, matchups) and is_equilibrium(mix, matchups)
+  require every faction in 0..mix.weights.size {
+    mix.weight(faction) > 0 or witness.wins(matchups, faction) > witness.total.value() * even.units
+  }
+
+  claim is_widest_equilibrium(mix, matchups)
+
+  prove every other: Mix {
+    if is_equilibrium(other, matchups) { plays_all_of(mix, other) }
+  } by {
+    if is_equilibrium(other, matchups) { equilibria_tie(witness, other, matchups) }
+  }
+}
+
+// Each of two equilibria wins at least half of their games, so neither can win more.
+proof fn equilibria_tie(mix: Mix, other: Mix, matchups: Matchups) {
+  require is_equilibrium(mix, matchups) and is_equilibrium(other, matchups)
+  claim every faction in 0..mix.weights.size {
+    other.weight(faction) == 0 or mix.wins(matchups, faction) == mix.total.value() * even.units
+  }
+
+  wins_add_up(mix, other, matchups)
+  wins_at_least_half(mix, other, matchups, mix.weights.size)
+  wins_at_least_half(other, mix, matchups, mix.weights.size)
+  weights_add_up(mix)
+  weights_add_up(other)
+}
+
+// The total weight of the first `count` factions.
+spec fn weight_of_first(mix: Mix, count: Int) -> Int {
+  range_list(0, count).sum(faction => mix.weight(faction))
+}
+
+proof fn weights_add_up(mix: Mix) {
+  claim weight_of_first(mix, mix.weights.size) == mix.total.value()
+}
+
+// The mix's wins against the first `count` factions, weighted by how often `other` plays them.
+spec fn wins_against(mix: Mix, other: Mix, matchups: Matchups, count: Int) -> Int {
+  range_list(0, count).sum(faction => other.weight(faction) * mix.wins(matchups, faction))
+}
+
+// An equilibrium wins half against any mix, and more if that plays a faction that it beats.
+proof fn wins_at_least_half(mix: Mix, other: Mix, matchups: Matchups, count: Int) {
+  require is_equilibrium(mix, matchups) and 0 <= count <= mix.weights.size
+
+  spec half = mix.total.value() * even.units
+  claim wins_against(mix, other, matchups, count) >= half * weight_of_first(other, count)
+  claim every faction in 0..count {
+    if other.weight(faction) > 0 and mix.wins(matchups, faction) > half {
+      wins_against(mix, other, matchups, count) > half * weight_of_first(other, count)
+    }
+  }
+
+  if count > 0 { wins_at_least_half(mix, other, matchups, count - 1) }
+}
+
+// Every game between two mixes is won by one of them.
+proof fn wins_add_up(a: Mix, b: Mix, matchups: Matchups) {
+  spec size = matchups.rates.size
+
+  require a.weights.size == size and b.weights.size == size
+
+  claim wins_against(a, b, matchups, size) + wins_against(b, a, matchups, size)
+    == 2 * even.units * a.total.value() * b.total.value()
+
+  weights_add_up(a)
+  weights_add_up(b)
+  partial_wins_add_up(a, size, b, size, matchups)
+  prove wins_between(a, size, b, size, matchups) == wins_against(a, b, matchups, size)
+  prove wins_between(b, size, a, size, matchups) == wins_against(b, a, matchups, size)
+}
+
+// The same as `Mix.wins`, for just the first `count` factions of the mix.
+spec fn wins_of_first(mix: Mix, matchups: Matchups, opponent: Int, count: Int) -> Int {
+  range_list(0, count).sum(faction => mix.weight(faction) * matchups.units(faction, opponent))
+}
+
+// The wins of a's first `a_count` factions against b's first `b_count`.
+spec fn wins_between(a: Mix, a_count: Int, b: Mix, b_count: Int, matchups: Matchups) -> Int {
+  range_list(0, b_count).sum(j => b.weight(j) * wins_of_first(a, matchups, j, a_count))
+}
+
+proof fn partial_wins_add_up(a: Mix, a_count: Int, b: Mix, b_count: Int, matchups: Matchups) {
+  require 0 <= a_count <= matchups.rates.size and 0 <= b_count <= matchups.rates.size
+  claim wins_between(a, a_count, b, b_count, matchups)
+      + wins_between(b, b_count, a, a_count, matchups)
+    == 2 * even.units * weight_of_first(a, a_count) * weight_of_first(b, b_count)
+
+  if a_count > 0 {
+    partial_wins_add_up(a, a_count - 1, b, b_count, matchups)
+    one_more_faction(a, a_count - 1, b, b_count, matchups)
+  }
+}
+
+// A faction wins the games that its opponents don't.
+proof fn one_more_faction(a: Mix, faction: Int, b: Mix, b_count: Int, matchups: Matchups) {
+  require 0 <= faction < matchups.rates.size and 0 <= b_count <= matchups.rates.size
+  claim wins_between(a, faction + 1, b, b_count, matchups)
+      - wins_between(a, faction, b, b_count, matchups)
+    == a.weight(faction) * (
+      2 * even.units * weight_of_first(b, b_count) - wins_of_first(b, matchups, faction, b_count)
+    )
+
+  if b_count > 0 {
+    spec last = b_count - 1
+    one_more_faction(a, faction, b, last, matchups)
+    prove matchups.units(faction, last) == 2 * even.units - matchups.units(last, faction)
+    prove wins_of_first(a, matchups, last, faction + 1)
+      == wins_of_first(a, matchups, last, faction)
+        + a.weight(faction) * matchups.units(faction, last)
+    prove wins_of_first(b, matchups, faction, b_count)
+      == wins_of_first(b, matchups, faction, last) + b.weight(last) * matchups.units(last, faction)
+    prove weight_of_first(b, b_count) == weight_of_first(b, last) + b.weight(last)
+    one_more_opponent(a, faction, b, last, matchups)
+    one_more_opponent(a, faction + 1, b, last, matchups)
+  }
+}
+
+proof fn one_more_opponent(a: Mix, a_count: Int, b: Mix, opponent: Int, matchups: Matchups) {
+  require opponent >= 0
+  claim wins_between(a, a_count, b, opponent + 1, matchups)
+    == wins_between(a, a_count, b, opponent, matchups)
+      + b.weight(opponent) * wins_of_first(a, matchups, opponent, a_count)
+}
