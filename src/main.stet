@@ -4,7 +4,9 @@
 import cli
 import io
 import system
+import ./equilibrium
 import ./matchup_file
+import ./report
 import ./sheet { Refusal }
 
 // Finds the mix of factions that expert players would choose.
@@ -23,7 +25,7 @@ fn load<T: Owned>(file: cli.File, parse: fn(Str) -> T fails Refusal) -> T {
 
 fn run(options: Options) {
   game = load(options.matchups, text => matchup_file.read(text))
-  output = "The win rates of {game.names.size} factions add up.\n"
+  output = report.equilibrium_section(game, equilibrium.solve(game.matchups))
   io.write_stdout(output) catch e { fail Failure.output_lost(e) }
 }
 

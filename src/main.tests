@@ -21,3 +21,11 @@ test "a missing file or a wrong command line exits with 2" with scenarios {
     expect run_command("").exit_code == 2
   })
 }
+
+test "prints the equilibrium" with scenarios {
+  with_tool(() => {
+    write_file("pair.csv", ",A,B\nA,,45\nB,55,\n")
+    result = run_command("pair.csv")
+    expect result.exit_code == 0 and result.stdout.contains("\nB        100.0%")
+  })
+}

@@ -1,0 +1,33 @@
+import ./matchup_file
+
+fn equilibrium_of(table: Str) -> Text {
+  game = matchup_file.read(table) catch e { panic("{e}") }
+  equilibrium_section(game, equilibrium.solve(game.matchups))
+}
+
+test "a near miss shows below 50%, and the printed shares total 100" {
+  expect equilibrium_of(",D,A,B,C\nD,,50,50,49.99\nA,50,,60,40\nB,50,40,,60\nC,50.01,60,40,\n")
+    == """
+      EQUILIBRIUM
+
+      Worth playing: 3 of 4 factions.
+
+      Faction   Share  Wins against the mix
+      A         33.4%                 50.0%
+      B         33.3%                 50.0%
+      C         33.3%                 50.0%
+      D          0.0%                 49.9%
+      Total    100.0%
+
+      Shares are rounded. Win rates are against the exact mix, and are rounded down.
+
+      """
+}
+
+test "says when there are other equilibria, and why breaking even isn't enough" {
+  text = equilibrium_of(",A,B,C\nA,,50,40\nB,50,,60\nC,60,40,\n")
+  expect text.lines().last_items(2) == [
+    "Other mixes are equilibria too. This is the most even one.",
+    "C can break even against this mix, but any mix with C can be beaten.",
+  ]
+}
