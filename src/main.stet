@@ -6,6 +6,7 @@ import io
 import system
 import ./equilibrium
 import ./matchup_file
+import ./outclassing
 import ./report
 import ./sheet { Refusal }
 
@@ -25,8 +26,13 @@ fn load<T: Owned>(file: cli.File, parse: fn(Str) -> T fails Refusal) -> T {
 
 fn run(options: Options) {
   game = load(options.matchups, text => matchup_file.read(text))
-  output = report.equilibrium_section(game, equilibrium.solve(game.matchups))
-  io.write_stdout(output) catch e { fail Failure.output_lost(e) }
+  found = equilibrium.solve(game.matchups)
+  sections: List<Text> = [
+    report.equilibrium_section(game, found),
+    report.outclassed_section(game, outclassing.find_all(game.matchups, found.mix)),
+  ]
+
+  io.write_stdout(sections.join("\n")) catch e { fail Failure.output_lost(e) }
 }
 
 // Prints the failure on standard error, and returns the exit code.

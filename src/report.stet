@@ -3,9 +3,10 @@ import big
 import unicode
 import ./equilibrium { Equilibrium }
 import ./matchup_file { Game }
-import ./matchups { Points }
+import ./matchups { Points, points_text }
 import ./mixes { Mix }
-import ./shares
+import ./outclassing { Outclassed }
+import ./shares { Shares }
 
 pub fn equilibrium_section(game: Game, found: Equilibrium) -> Text {
   playable = found.mix.played().size
@@ -46,7 +47,7 @@ fn equilibrium_table(game: Game, mix: Mix) -> Text {
     ])
   }
 
-  rows.push(["Total", shares.percent_text(rounded.mix.total, rounded.places)])
+  rows.push(["Total", shares.decimal_text(rounded.mix.total, rounded.places) + "%"])
   unicode.format_table(rows, [:left, :right, :right])
 }
 
@@ -56,5 +57,38 @@ fn opposing_rate_text(mix: Mix, wins: big.Integer) -> Text {
   (all, tenth): (Points, Points) = (100, 0.1)
   losses = mix.total.mul_int(all.units).sub(wins)
   tenths = losses.div_rem_floor(mix.total.mul_int(tenth.units)) else panic("a total is positive")
-  shares.percent_text(tenths.quotient, 1)
+  shares.decimal_text(tenths.quotient, 1) + "%"
+}
+
+pub fn outclassed_section(game: Game, outclassed: [Outclassed]) -> Text {
+  var text = "OUTCLASSED\n"
+  if outclassed.is_empty() {
+    text += "\nNo faction is outclassed by a blend of the others.\n"
+  }
+
+  for entry in outclassed {
+    text += "\n{game.names[entry.faction]}: outclassed by {blend_text(game, entry.blend)}.\n\n"
+    text += comparison_table(game, entry)
+  }
+
+  text
+}
+
+fn blend_text(game: Game, blend: Shares) -> Text {
+  blend.mix.played().map(faction => "{blend.share_text(faction)} {game.names[faction]}").join(" + ")
+}
+
+// The blend's rates aren't rounded, so every lead shows, and a reader can check it by hand.
+fn comparison_table(game: Game, entry: Outclassed) -> Text {
+  // The blend's total is 100 with its own places, so to divide by it is to move the point.
+  places = Points.places + 2 + entry.blend.places
+  var rows: List<List<Text>> = [["Against", game.names[entry.faction], "The blend"]]
+  for opponent, name in game.names {
+    own_rate = points_text(game.matchups.rates[entry.faction][opponent])
+    wins = entry.blend.mix.count_wins(game.matchups, opponent)
+    blend_rate = shares.decimal_text(wins, places).without_trailing_zeros()
+    rows.push([name, "{own_rate}%", "{blend_rate}%"])
+  }
+
+  unicode.format_table(rows, [])
 }

@@ -31,3 +31,22 @@ test "says when there are other equilibria, and why breaking even isn't enough" 
     "C can break even against this mix, but any mix with C can be beaten.",
   ]
 }
+
+test "an outclassed faction comes with its blend, and the exact rates of both" {
+  game = matchup_file.read(",A,B,C,D\nA,,70,30,70\nB,30,,70,45\nC,70,30,,58\nD,30,55,42,\n")
+  outclassed = outclassing.find_all(game.matchups, equilibrium.solve(game.matchups).mix)
+  expect outclassed_section(game, outclassed) == """
+    OUTCLASSED
+
+    D: outclassed by 55% A + 45% B.
+
+    Against  D    The blend
+    A        30%  41%
+    B        55%  61%
+    C        42%  48%
+    D        50%  58.75%
+
+    """
+  expect outclassed_section(game, [])
+    .ends_with("No faction is outclassed by a blend of the others.\n")
+}

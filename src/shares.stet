@@ -86,14 +86,14 @@ pub fn round_keeping_all(mix: Mix) -> Shares {
 }
 
 pub fn Shares.share_text(self, faction: Size) -> Text {
-  percent_text(@mix.weights[faction], @places)
+  decimal_text(@mix.weights[faction], @places) + "%"
 }
 
-// Writes a count of the last digit as a percentage, so that 5 with two places is 0.05%.
-pub fn percent_text(units: Integer, places: Size) -> Text {
+// Writes a count of the last digit, so that 5 with two places is 0.05.
+pub fn decimal_text(units: Integer, places: Size) -> Text {
   require units.sign() >= 0
 
   digits = units.decimal().pad_start(places + 1, '0')
   point = digits.size - places
-  if places == 0 { "{digits}%" } else { "{digits[..point]}.{digits[point..]}%" }
+  if places == 0 { digits } else { "{digits[..point]}.{digits[point..]}" }
 }

@@ -21,6 +21,55 @@ spec fn plays_all_of(mix: Mix, other: Mix) -> Bool {
   every faction in 0..other.weights.size { mix.weight(faction) > 0 or other.weight(faction) == 0 }
 }
 
+// The blend is made of other factions, and wins more often than this one against every opponent.
+pub spec fn outclasses(blend: Mix, faction: Int, matchups: Matchups) -> Bool {
+  blend.weights.size == matchups.rates.size
+    and 0 <= faction < blend.weights.size
+    and blend.weight(faction) == 0
+    and every opponent in 0..blend.weights.size {
+      blend.wins(matchups, opponent) > blend.total.value() * matchups.units(faction, opponent)
+    }
+}
+
+// No faction that experts play can be called outclassed. If it were, the blend would win more than
+// half of its games against their mix.
+pub proof fn outclassed_is_never_played(blend: Mix, faction: Int, mix: Mix, matchups: Matchups) {
+  require outclasses(blend, faction, matchups) and is_equilibrium(mix, matchups)
+  claim mix.weight(faction) == 0
+
+  spec size = matchups.rates.size
+  equilibria_tie(mix, mix, matchups)
+  wins_add_up(mix, blend, matchups)
+  wins_at_least_half(mix, blend, matchups, size)
+  blend_wins_more(blend, faction, mix, matchups, size)
+  weights_add_up(mix)
+  weights_add_up(blend)
+  prove wins_of_first(mix, matchups, faction, size) == mix.wins(matchups, faction)
+}
+
+// Against any mix, a blend wins more than the faction that it outclasses.
+proof fn blend_wins_more(blend: Mix, faction: Int, mix: Mix, matchups: Matchups, count: Int) {
+  require outclasses(blend, faction, matchups) and 0 <= count <= matchups.rates.size
+
+  spec weight = weight_of_first(mix, count)
+  spec faction_wins = 2 * even.units * weight - wins_of_first(mix, matchups, faction, count)
+  claim wins_against(blend, mix, matchups, count) >= blend.total.value() * faction_wins + weight
+
+  if count > 0 {
+    spec last = count - 1
+    blend_wins_more(blend, faction, mix, matchups, last)
+    prove matchups.units(faction, last) == 2 * even.units - matchups.units(last, faction)
+    prove mix.weight(last) * blend.wins(matchups, last)
+      >= mix.weight(last) * (blend.total.value() * matchups.units(faction, last) + 1)
+    prove wins_of_first(mix, matchups, faction, count)
+      == wins_of_first(mix, matchups, faction, last)
+        + mix.weight(last) * matchups.units(last, faction)
+    prove weight == weight_of_first(mix, last) + mix.weight(last)
+    prove wins_against(blend, mix, matchups, count)
+      == wins_against(blend, mix, matchups, last) + mix.weight(last) * blend.wins(matchups, last)
+  }
+}
+
 // A faction that loses to one equilibrium, the witness, has no share in any.
 pub proof fn is_widest_by_witness(witness: Mix, mix: Mix, matchups: Matchups) {
   require is_equilibrium(witness, matchups) and is_equilibrium(mix, matchups)

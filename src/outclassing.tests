@@ -1,0 +1,65 @@
+import ./equilibrium
+import ./matchups { Rate }
+import ./samples { Edge, FactionCount, matchups_from, mix_of, ratio, tied_matchups }
+
+// Three factions beat each other in a cycle, and the fourth has these rates against them.
+fn cycle_and(rates: [Rate; 3]) -> Matchups {
+  matchups_from(4, [70, 30, 100 - rates[0], 70, 100 - rates[1], 100 - rates[2]])
+}
+
+test "a blend outclasses a faction that no single one does" {
+  table = cycle_and([45, 45, 45])
+  blend = find_blend(table, 3) else panic("an equal blend wins 50% against all three")
+  expect ratio(blend.mix) == [34, 33, 33, 0]
+  for single in [[1, 0, 0, 0], [0, 1, 0, 0], [0, 0, 1, 0]] {
+    expect not does_better(mix_of(single), 3, table)
+  }
+}
+
+test "a tie against one opponent isn't enough" {
+  expect find_blend(matchups_from(3, [60, 55, 54]), 1) is not none
+  expect find_blend(matchups_from(3, [60, 55, 55]), 1) is none
+  expect find_blend(matchups_from(1, []), 0) is none
+}
+
+test "a narrow lead gets as many places as it needs to survive rounding" {
+  rate: Rate = 49.999999999999999
+  blend = find_blend(cycle_and([rate; 3]), 3) else panic("an equal blend is just ahead")
+  expect blend.share_text(0) == "33.333333333333334%"
+}
+
+// If some mix of opponents suits the faction at least as well as it does any other, then no blend
+// can be ahead against all of them. The solver finds that mix, and plain sums check it.
+fn is_best_against_some_mix(table: Matchups, faction: Size) -> Bool {
+  size = table.size()
+  leads = List.filled_by(size, opponent => {
+    table.rates.map(rates => (table.rates[faction][opponent] - rates[opponent]).units)
+  })
+
+  opponents = zero_sum.best_mixes(leads).central()
+  for other in 0..size {
+    var lead = Integer.from_int(0)
+    for opponent, weight in opponents.weights {
+      lead = lead.add(weight.mul_int(leads[opponent][other]))
+    }
+
+    if lead.sign() < 0 { return false }
+  }
+
+  true
+}
+
+fn expect_none_missed(table: Matchups) {
+  outclassed = find_all(table, equilibrium.solve(table).mix).map(entry => entry.faction)
+  for faction in 0..table.size() {
+    expect outclassed.has(faction) != is_best_against_some_mix(table, faction)
+  }
+}
+
+test "no outclassed faction is missed" (size: FactionCount, rates: [Rate; 21]) {
+  expect_none_missed(matchups_from(size, rates))
+}
+
+test "no outclassed faction is missed among ties" (size: FactionCount, edges: [Edge; 21]) {
+  expect_none_missed(tied_matchups(size, edges))
+}
