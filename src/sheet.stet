@@ -6,6 +6,9 @@ import ./matchups { Points }
 // Why a file is refused, with a line of text for each problem.
 pub data Refusal { problems: List<Text> }
 
+// In a tweak, this stands for every opponent, so it can't be a faction's name.
+pub const everyone = "*"
+
 pub data Row { line: Size, cells: List<Text> }
 
 pub fn refusal(problem: Str) -> Refusal { Refusal { problems: [problem] } }
