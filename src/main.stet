@@ -1,4 +1,4 @@
-// balance MATCHUPS
+// balance MATCHUPS [TWEAKS] [--top N]
 //
 // Reads the files and prints the report. No other module reaches the outside world.
 import cli
@@ -7,15 +7,22 @@ import system
 import ./equilibrium
 import ./matchup_file
 import ./outclassing
+import ./ranking
 import ./report
 import ./sheet { Refusal }
+import ./tweak_file
+import ./tweaks { Tweak }
 
-// Finds the mix of factions that expert players would choose.
+type RowCount = Int where it >= 1
+
+// Finds the mix of factions that expert players would choose, and ranks tweaks that widen it.
 data Options {
   matchups: cli.File,  // a CSV table of how often each row's faction beats each column's
-}
+  tweaks: cli.File?,   // a CSV list with the columns tweak, faction, opponent and change
+  top: RowCount?,      // list only the best N tweaks and pairs
+} where top is none or tweaks is not none, "--top needs a file of tweaks"
 
-Options is cli.Cli { matchups as "MATCHUPS" }
+Options is cli.Cli { matchups as "MATCHUPS", tweaks as "TWEAKS", top as "--top N" }
 
 type Failure = refused(file: Text, Refusal) | unreadable(io.Error) | output_lost(io.Error)
 
@@ -26,11 +33,22 @@ fn load<T: Owned>(file: cli.File, parse: fn(Str) -> T fails Refusal) -> T {
 
 fn run(options: Options) {
   game = load(options.matchups, text => matchup_file.read(text))
+  listed: List<Tweak>? = if options.tweaks is some(file) {
+    load(file, text => tweak_file.read(text, game))
+  } else {
+    none
+  }
+
   found = equilibrium.solve(game.matchups)
-  sections: List<Text> = [
+  var sections: List<Text> = [
     report.equilibrium_section(game, found),
     report.outclassed_section(game, outclassing.find_all(game.matchups, found.mix)),
   ]
+
+  if listed is some(proposed) {
+    ranked = ranking.rank(game.matchups, proposed)
+    sections.push(report.tweaks_section(game, found.mix, proposed, ranked, options.top))
+  }
 
   io.write_stdout(sections.join("\n")) catch e { fail Failure.output_lost(e) }
 }

@@ -6,7 +6,10 @@ import ./matchup_file { Game }
 import ./matchups { Points, points_text }
 import ./mixes { Mix }
 import ./outclassing { Outclassed }
+import ./ranking { Candidate, Choice, Ranking }
 import ./shares { Shares }
+import ./tweak_file
+import ./tweaks { Tweak }
 
 pub fn equilibrium_section(game: Game, found: Equilibrium) -> Text {
   playable = found.mix.played().size
@@ -67,15 +70,17 @@ pub fn outclassed_section(game: Game, outclassed: [Outclassed]) -> Text {
   }
 
   for entry in outclassed {
-    text += "\n{game.names[entry.faction]}: outclassed by {blend_text(game, entry.blend)}.\n\n"
+    text += "\n{game.names[entry.faction]}: outclassed by {mix_text(game, entry.blend)}.\n\n"
     text += comparison_table(game, entry)
   }
 
   text
 }
 
-fn blend_text(game: Game, blend: Shares) -> Text {
-  blend.mix.played().map(faction => "{blend.share_text(faction)} {game.names[faction]}").join(" + ")
+fn mix_text(game: Game, rounded: Shares) -> Text {
+  rounded.mix.played()
+    .map(faction => "{rounded.share_text(faction)} {game.names[faction]}")
+    .join(" + ")
 }
 
 // The blend's rates aren't rounded, so every lead shows, and a reader can check it by hand.
@@ -91,4 +96,61 @@ fn comparison_table(game: Game, entry: Outclassed) -> Text {
   }
 
   unicode.format_table(rows, [])
+}
+
+// `before` is the equilibrium with no tweaks. With `top`, only that many are listed.
+pub fn tweaks_section(
+  game: Game,
+  before: Mix,
+  listed: [Tweak],
+  ranked: Ranking,
+  top: Int?,
+) -> Text {
+  best = ranked.candidates.first() else return "TWEAKS\n\nNo tweaks are listed.\n"
+  shown = ranked.candidates.first_items(top else ranked.candidates.size)
+  var text = "TWEAKS\n\n" + ranking_table(game, before, listed, shown)
+  if shown.size < ranked.candidates.size {
+    text += "\nThese are the first {shown.size} of {ranked.candidates.size}.\n"
+  }
+
+  if not ranked.impossible.is_empty() { text += "\nNot ranked, since no such win rate exists:\n" }
+  for entry in ranked.impossible {
+    text += "With {choice_text(listed, entry.choice)}, {tweak_file.describe(entry.excess, game.names)}.\n"
+  }
+
+  if best.playable > before.played().size {
+    mix = mix_text(game, shares.round_keeping_all(best.mix))
+    text + "\nWith {choice_text(listed, best.choice)}, experts would play:\n{mix}\n"
+  } else {
+    text + "\nNo tweak or pair widens the set of factions worth playing.\n"
+  }
+}
+
+fn ranking_table(game: Game, before: Mix, listed: [Tweak], candidates: [Candidate]) -> Text {
+  var rows: List<List<Text>> = [
+    ["Rank", "Tweaks", "Worth playing", "Points moved", "Comes in", "Drops out"],
+  ]
+  for at, candidate in candidates {
+    gain = candidate.playable - before.played().size
+    moved = shares.decimal_text(big.Integer.from_i128(candidate.moved), Points.places)
+    rows.push([
+      "{at + 1}",
+      choice_text(listed, candidate.choice),
+      if gain < 0 { "{candidate.playable} ({gain})" } else { "{candidate.playable} (+{gain})" },
+      moved.without_trailing_zeros(),
+      names_only_in(game, candidate.mix, before),
+      names_only_in(game, before, candidate.mix),
+    ])
+  }
+
+  unicode.format_table(rows, [:right, :left, :right, :right])
+}
+
+fn choice_text(listed: [Tweak], choice: Choice) -> Text {
+  choice.map(at => listed[at].name).join(" + ")
+}
+
+fn names_only_in(game: Game, mix: Mix, other: Mix) -> Text {
+  factions = mix.played().filter(faction => not other.plays(faction))
+  if factions.is_empty() { "-" } else { factions.map(faction => game.names[faction]).join(", ") }
 }

@@ -50,3 +50,27 @@ test "an outclassed faction comes with its blend, and the exact rates of both" {
   expect outclassed_section(game, [])
     .ends_with("No faction is outclassed by a blend of the others.\n")
 }
+
+fn tweaks_of(rows: Str) -> Text {
+  game = matchup_file.read(",A,B\nA,,50\nB,50,\n") catch e { panic("{e}") }
+  listed = tweak_file.read("tweak,faction,opponent,change\n{rows}", game) catch e { panic("{e}") }
+  before = equilibrium.solve(game.matchups).mix
+  tweaks_section(game, before, listed, ranking.rank(game.matchups, listed), none)
+}
+
+test "says which pairs aren't ranked, and when nothing helps" {
+  expect tweaks_of("Big,A,B,30\nSmall,B,*,-20.5") == """
+    TWEAKS
+
+    Rank  Tweaks  Worth playing  Points moved  Comes in  Drops out
+       1  Small          1 (-1)          20.5  -         B
+       2  Big            1 (-1)            30  -         B
+
+    Not ranked, since no such win rate exists:
+    With Big + Small, A would win 100.5% against B.
+
+    No tweak or pair widens the set of factions worth playing.
+
+    """
+  expect tweaks_of("") == "TWEAKS\n\nNo tweaks are listed.\n"
+}
