@@ -1,0 +1,119 @@
+#!/usr/bin/env python3
+"""Runs the built program on large and awkward tables, and checks the printed report as a reader
+would, with exact fractions and none of the program's code."""
+import os
+import random
+import re
+import subprocess
+from decimal import Decimal
+from fractions import Fraction
+
+
+def make_table(size, draw_rate):
+    rates = [[Decimal(50)] * size for _ in range(size)]
+    for a in range(size):
+        for b in range(a):
+            rates[a][b] = draw_rate(a, b)
+            rates[b][a] = 100 - rates[a][b]
+    return rates
+
+
+def run(rates, tweak_count):
+    size = len(rates)
+    with open("matchups.csv", "w") as file:
+        print("", *(f"F{faction}" for faction in range(size)), sep=",", file=file)
+        for faction, row in enumerate(rates):
+            print(f"F{faction}", *(f"{rate:f}" for rate in row), sep=",", file=file)
+    with open("tweaks.csv", "w") as file:
+        print("tweak,faction,opponent,change", file=file)
+        for tweak in range(tweak_count):
+            print(f"T{tweak},F{rng.randrange(size)},*,{rng.randint(-3, 3)}", file=file)
+    command = [os.environ["PROGRAM"], "matchups.csv", "tweaks.csv"]
+    return subprocess.run(command, capture_output=True, text=True, timeout=300)
+
+
+def read_mix(text):
+    mix = {int(faction): Fraction(share) for share, faction in re.findall(r"([\d.]+)% F(\d+)", text)}
+    assert sum(mix.values()) == 100, text
+    return mix
+
+
+def win_rate(mix, rates, opponent):
+    return sum(share * Fraction(rates[faction][opponent]) for faction, share in mix.items()) / 100
+
+
+def check_equilibrium(text, rates):
+    rows = re.findall(r"^F(\d+) +([\d.]+)% +([\d.]+)%$", text, re.M)
+    mix = {int(faction): Fraction(share) for faction, share, _ in rows}
+    assert len(mix) == len(rates) and sum(mix.values()) == 100
+    playable = sum(share > 0 for share in mix.values())
+    assert f"Worth playing: {playable} of" in text
+
+    # Each printed share is within one last digit of the exact one, and no rate is 50 from even.
+    last_digit = Fraction(1, 10 ** len(rows[0][1].split(".")[1]))
+    rounding = playable * last_digit / 2
+    for faction, share, shown in rows:
+        rate = 100 - win_rate(mix, rates, int(faction))
+        assert Fraction(shown) - rounding <= rate <= Fraction(shown) + Fraction("0.1") + rounding
+        assert Fraction(shown) == 50 if Fraction(share) > 0 else Fraction(shown) <= 50
+
+
+def check_outclassed(text, rates):
+    entries = re.findall(r"^F(\d+): outclassed by (.*)\n\nAgainst.*\n((?:F.*\n)+)", text, re.M)
+    assert len(entries) == text.count(": outclassed by")
+    for faction, blend_text, comparison in entries:
+        blend = read_mix(blend_text)
+        rows = re.findall(r"F\d+ +([\d.]+)% +([\d.]+)%", comparison)
+        assert int(faction) not in blend and len(rows) == len(rates)
+        for opponent, (own, blended) in enumerate(rows):
+            assert Decimal(own) == rates[int(faction)][opponent]
+            assert Fraction(blended) == win_rate(blend, rates, opponent) > Fraction(own)
+    return len(entries)
+
+
+def check_ranking(text, tweak_count):
+    counts = [int(count) for count in re.findall(r"(\d+) \([+-]\d+\)", text)]
+    assert len(counts) == tweak_count * (tweak_count + 1) // 2
+    assert counts == sorted(counts, reverse=True)
+    for best_mix in re.findall(r"experts would play:\n(.*)", text):
+        assert len(read_mix(best_mix)) == counts[0]
+
+
+def check(rates, tweak_count):
+    """Returns how many factions are outclassed."""
+    result = run(rates, tweak_count)
+    assert result.returncode == 0, result.stderr
+    equilibrium, outclassed, tweaks = re.split(r"\n(?:OUTCLASSED|TWEAKS)\n", result.stdout)
+    check_equilibrium(equilibrium, rates)
+    check_ranking(tweaks, tweak_count)
+    return check_outclassed(outclassed, rates)
+
+
+def with_tiers(a, b):
+    return Decimal(rng.randint(450, 550) - 5 * (a - b)) / 10
+
+
+def with_ties(a, b):
+    return Decimal(rng.choice([50, 50, 50, 50, 45, 55]))
+
+
+def with_every_digit(a, b):
+    return Decimal(rng.randint(0, 10**17)).scaleb(-15)
+
+
+def with_extremes(a, b):
+    return Decimal(rng.choice(["0", "100", "50", "50.000000000000001", "49.999999999999999"]))
+
+
+rng = random.Random(1)
+assert check(make_table(30, with_tiers), tweak_count=30) > 0
+check(make_table(60, with_ties), tweak_count=1)
+check(make_table(30, with_every_digit), tweak_count=0)
+for _ in range(100):
+    check(make_table(rng.randint(1, 10), with_ties), tweak_count=3)
+    check(make_table(rng.randint(1, 10), with_extremes), tweak_count=0)
+
+uneven = make_table(30, with_tiers)
+uneven[29][28] += Decimal("1e-15")
+refused = run(uneven, tweak_count=0)
+assert refused.returncode == 1 and refused.stdout == "" and "not 100%" in refused.stderr
