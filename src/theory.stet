@@ -43,8 +43,6 @@ pub proof fn outclassed_is_never_played(blend: Mix, faction: Int, mix: Mix, matc
   wins_at_least_half(mix, blend, matchups, size)
   blend_wins_more(blend, faction, mix, matchups, size)
   weights_add_up(mix)
-  weights_add_up(blend)
-  prove wins_of_first(mix, matchups, faction, size) == mix.wins(matchups, faction)
 }
 
 // Against any mix, a blend wins more than the faction that it outclasses.
@@ -59,12 +57,9 @@ proof fn blend_wins_more(blend: Mix, faction: Int, mix: Mix, matchups: Matchups,
     spec last = count - 1
     blend_wins_more(blend, faction, mix, matchups, last)
     prove matchups.units(faction, last) == 2 * even.units - matchups.units(last, faction)
-    prove mix.weight(last) * blend.wins(matchups, last)
-      >= mix.weight(last) * (blend.total.value() * matchups.units(faction, last) + 1)
     prove wins_of_first(mix, matchups, faction, count)
       == wins_of_first(mix, matchups, faction, last)
         + mix.weight(last) * matchups.units(last, faction)
-    prove weight == weight_of_first(mix, last) + mix.weight(last)
     prove wins_against(blend, mix, matchups, count)
       == wins_against(blend, mix, matchups, last) + mix.weight(last) * blend.wins(matchups, last)
   }
@@ -97,7 +92,6 @@ proof fn equilibria_tie(mix: Mix, other: Mix, matchups: Matchups) {
   wins_at_least_half(mix, other, matchups, mix.weights.size)
   wins_at_least_half(other, mix, matchups, mix.weights.size)
   weights_add_up(mix)
-  weights_add_up(other)
 }
 
 // The total weight of the first `count` factions.
@@ -139,7 +133,6 @@ proof fn wins_add_up(a: Mix, b: Mix, matchups: Matchups) {
     == 2 * even.units * a.total.value() * b.total.value()
 
   weights_add_up(a)
-  weights_add_up(b)
   partial_wins_add_up(a, size, b, size, matchups)
   prove wins_between(a, size, b, size, matchups) == wins_against(a, b, matchups, size)
   prove wins_between(b, size, a, size, matchups) == wins_against(b, a, matchups, size)
