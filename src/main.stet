@@ -50,7 +50,7 @@ fn run(options: Options) {
     sections.push(report.tweaks_section(game, found.mix, proposed, ranked, options.top))
   }
 
-  io.write_stdout(sections.join("\n")) catch e { fail Failure.output_lost(e) }
+  io.with_stdout(print => print(sections.join("\n"))) catch e { fail Failure.output_lost(e) }
 }
 
 // Prints the failure on standard error, and returns the exit code.

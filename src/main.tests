@@ -1,5 +1,5 @@
 // These tests run the real main on a simulated machine.
-import server/scenarios { CommandResult, run_command, write_file }
+import server/scenarios { CommandResult, run_command, start_command, write_file }
 
 fn with_tool(scene: fn()) { scenarios.run(main, autostart: false, scene) }
 
@@ -64,5 +64,14 @@ test "a mistake in the tweaks is refused before anything is printed" with scenar
       exit_code: 1,
       stderr: "balance: tweaks.csv: line 2: Elves isn't in the matchup table\n",
     }
+  })
+}
+
+test "a reader that goes away, as head does, ends the tool with 141" with scenarios {
+  with_tool(() => {
+    write_file("matchups.csv", example_matchups)
+    process = start_command("matchups.csv")
+    process.close_output()
+    expect process.wait_for_exit(1m) == 141
   })
 }
