@@ -20,3 +20,19 @@
 5. A faction is worth playing exactly when some equilibrium uses it.
 6. A tweak or a pair that leaves more factions worth playing is never ranked below one that leaves
    fewer, and none is left out without a word.
+
+## Other rules
+- Names match whatever their case, and spaces around a cell are dropped. A name can't be empty or hold
+  a control character, and a faction can't be called `*`.
+- The table's rows may come in any order, its first cell is ignored, and so are rows of empty cells.
+- A number may end in `%`, and has at most 15 decimal places. One with more is refused, not rounded.
+- Every matchup that doesn't add up is reported at once. Other mistakes are reported one at a time.
+- An equilibrium's shares have one decimal place, or more if a played faction would show as 0. A
+  blend's have as few as keep it ahead. When rounding ties, the earlier faction gets the spare digit.
+- The blend that's shown is the one whose smallest lead is greatest, before rounding.
+- A tweak that names a matchup twice, from either side, or has two `*` rows for a faction, is refused.
+  A `*` row adds to the tweak's other rows.
+- Rates are never capped. A tweak that takes one outside 0 to 100 is refused, and a pair that does is
+  listed as not ranked, even with `--top`.
+- Tweaks are ranked by the net count, so one that swaps a faction for another gains 0. Full ties keep
+  the file's order.
