@@ -12,14 +12,89 @@ pub data Tweak { name: Text, effects: List<Effect> }
 // The faction would win more than 100% of its games against the opponent.
 pub data OutOfRange { faction: Size, opponent: Size, rate: Points }
 
-fn Effect.gain(self, faction: Size, opponent: Size) -> Change {
-  if @faction == faction and (@opponent is none or @opponent == opponent) { @change } else { 0 }
+// What the effect adds to the faction's rate against the opponent, in a Rate's units.
+spec fn Effect.adds(self, faction: Int, opponent: Int) -> Int {
+  if faction == opponent { return 0 }
+  if @faction == faction and @is_against(opponent) { return @change.units }
+  if @faction == opponent and @is_against(faction) { return -@change.units }
+  0
+}
+
+spec fn Effect.is_against(self, opponent: Int) -> Bool {
+  if @opponent is some(named) { named == opponent } else { true }
+}
+
+// The rate after all the effects, in a Rate's units. It may be below 0 or above 100%.
+pub spec fn tweaked_units(
+  matchups: Matchups,
+  effects: [Effect],
+  faction: Int,
+  opponent: Int,
+) -> Int {
+  matchups.units(faction, opponent) + effects.sum(effect => effect.adds(faction, opponent))
+}
+
+// `after` is the table that the effects lead to.
+pub spec fn is_tweaked(after: Matchups, before: Matchups, effects: [Effect]) -> Bool {
+  after.rates.size == before.rates.size
+    and every faction, row in after.rates { is_tweaked_row(row, before, effects, faction) }
+}
+
+spec fn is_tweaked_row(row: [Rate], before: Matchups, effects: [Effect], faction: Int) -> Bool {
+  row.size == before.rates.size and every opponent, rate in row {
+    rate.units == tweaked_units(before, effects, faction, opponent)
+  }
+}
+
+// The effects lead to this very rate, and it's above 100%.
+pub spec fn is_excess(excess: OutOfRange, matchups: Matchups, effects: [Effect]) -> Bool {
+  excess.faction < matchups.rates.size
+    and excess.opponent < matchups.rates.size
+    and excess.rate.units == tweaked_units(matchups, effects, excess.faction, excess.opponent)
+    and excess.rate > 100
+}
+
+// An impossible rate is a failure, since capping it would rank an effect that nobody estimated.
+pub fn apply(matchups: Matchups, effects: [Effect]) -> Matchups {
+  // No table has a rate above 100%, so together these say exactly when it fails.
+  claim if succeeds { is_tweaked(result, matchups, effects) }
+  claim if fails excess { is_excess(excess, matchups, effects) }
+
+  var rates = List<List<Rate>>()
+  for faction in 0..matchups.size() {
+    invariant rates.size == faction
+    invariant every a, row in rates { is_tweaked_row(row, matchups, effects, a) }
+
+    rates.push(apply_to_row(matchups, effects, faction))
+  }
+
+  Matchups.of(rates) else panic("what one side gains, the other loses")
+}
+
+fn apply_to_row(matchups: Matchups, effects: [Effect], faction: Size) -> List<Rate> {
+  require faction < matchups.size()
+  claim if succeeds { is_tweaked_row(result, matchups, effects, faction) }
+  claim if fails excess { is_excess(excess, matchups, effects) }
+
+  var row = List<Rate>()
+  for opponent, rate in matchups.rates[faction] {
+    shifted = rate + shift(effects, faction, opponent)
+    if shifted < 0 {
+      fail OutOfRange { faction: opponent, opponent: faction, rate: 100 - shifted }
+    }
+
+    row.push(Rate.of(shifted) else fail OutOfRange { faction, opponent, rate: shifted })
+  }
+
+  row
 }
 
 // How many points the effects add to the faction's rate against the opponent, all together.
-pub fn shift(effects: [Effect], faction: Size, opponent: Size) -> Points {
+fn shift(effects: [Effect], faction: Size, opponent: Size) -> Points {
+  claim result.units == effects.sum(effect => effect.adds(faction, opponent))
+
   // What one side gains, the other loses.
-  claim result.units == gains(effects, faction, opponent) - gains(effects, opponent, faction)
+  claim result.units == -effects.sum(effect => effect.adds(opponent, faction))
 
   var total: Points = 0
   for effect in effects {
@@ -29,23 +104,12 @@ pub fn shift(effects: [Effect], faction: Size, opponent: Size) -> Points {
   total
 }
 
-spec fn gains(effects: [Effect], faction: Size, opponent: Size) -> Int {
-  effects.sum(effect => effect.gain(faction, opponent).units)
+fn Effect.gain(self, faction: Size, opponent: Size) -> Change {
+  if @faction == faction and (@opponent is none or @opponent == opponent) { @change } else { 0 }
 }
 
-// An impossible rate is a failure, since capping it would rank an effect that nobody estimated.
-pub fn apply(matchups: Matchups, effects: [Effect]) -> Matchups {
-  var rates = copy matchups.rates
-  for faction, edit row in rates {
-    for opponent, edit rate in row {
-      shifted = rate + shift(effects, faction, opponent)
-      if shifted < 0 {
-        fail OutOfRange { faction: opponent, opponent: faction, rate: 100 - shifted }
-      }
-
-      rate = Rate.of(shifted) else fail OutOfRange { faction, opponent, rate: shifted }
-    }
-  }
-
-  Matchups.of(rates) else panic("what one side gains, the other loses")
+// A matchup only changes by an effect on one of its two factions.
+pub proof fn bystanders_are_left_alone(matchups: Matchups, effects: [Effect], a: Int, b: Int) {
+  require every effect in effects { effect.faction != a and effect.faction != b }
+  claim tweaked_units(matchups, effects, a, b) == matchups.units(a, b)
 }
