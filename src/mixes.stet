@@ -35,6 +35,9 @@ pub fn Mix.plays_same_as(self, other: Mix) -> Bool {
 
 // The factions that have a share, in the table's order.
 pub fn Mix.played(self) -> List<Size> {
+  claim result == range_list(0, @weights.size).filter(faction => @weight(faction) > 0)
+  claim result.size == @count_played()
+
   var played = List<Size>()
   for faction in 0..@weights.size {
     if @plays(faction) { played.push(faction) }
@@ -47,6 +50,10 @@ pub spec fn Mix.weight(self, faction: Int) -> Int {
   claim result >= 0
 
   if 0 <= faction < @weights.size { @weights[faction].value() } else { 0 }
+}
+
+pub spec fn Mix.count_played(self) -> Int {
+  range_list(0, @weights.size).count(faction => @weight(faction) > 0)
 }
 
 // The mix's win rate against the opponent, in a Rate's units, times the mix's total.

@@ -21,6 +21,15 @@ spec fn plays_all_of(mix: Mix, other: Mix) -> Bool {
   every faction in 0..other.weights.size { mix.weight(faction) > 0 or other.weight(faction) == 0 }
 }
 
+// Some equilibrium uses the faction.
+pub spec fn is_worth_playing(faction: Int, matchups: Matchups) -> Bool {
+  any mix: Mix { is_equilibrium(mix, matchups) and mix.weight(faction) > 0 }
+}
+
+pub spec fn count_worth_playing(matchups: Matchups) -> Int {
+  range_list(0, matchups.rates.size).count(faction => is_worth_playing(faction, matchups))
+}
+
 // The blend is made of other factions, and wins more often than this one against every opponent.
 pub spec fn outclasses(blend: Mix, faction: Int, matchups: Matchups) -> Bool {
   blend.weights.size == matchups.rates.size
@@ -29,6 +38,15 @@ pub spec fn outclasses(blend: Mix, faction: Int, matchups: Matchups) -> Bool {
     and every opponent in 0..blend.weights.size {
       blend.wins(matchups, opponent) > blend.total.value() * matchups.units(faction, opponent)
     }
+}
+
+pub proof fn widest_plays_what_is_worth_playing(mix: Mix, matchups: Matchups) {
+  require is_widest_equilibrium(mix, matchups)
+  claim every faction in 0..matchups.rates.size {
+    (mix.weight(faction) > 0) == is_worth_playing(faction, matchups)
+  }
+
+  claim mix.count_played() == count_worth_playing(matchups)
 }
 
 // No faction that experts play can be called outclassed. If it were, the blend would win more than
