@@ -5,6 +5,7 @@ import ./equilibrium { Equilibrium }
 import ./matchup_file { Game }
 import ./matchups { Points, points_text }
 import ./mixes { Mix }
+import ./numerals { decimal_text, percent_text }
 import ./outclassing { Outclassed }
 import ./ranking { Candidate, Choice, Ranking }
 import ./shares { Shares }
@@ -50,7 +51,7 @@ fn equilibrium_table(game: Game, mix: Mix) -> Text {
     ])
   }
 
-  rows.push(["Total", shares.decimal_text(rounded.mix.total, rounded.places) + "%"])
+  rows.push(["Total", percent_text(rounded.mix.total, rounded.places)])
   unicode.format_table(rows, [:left, :right, :right])
 }
 
@@ -60,7 +61,7 @@ fn opposing_rate_text(mix: Mix, wins: big.Integer) -> Text {
   (all, tenth): (Points, Points) = (100, 0.1)
   losses = mix.total.mul_int(all.units).sub(wins)
   tenths = losses.div_rem_floor(mix.total.mul_int(tenth.units)) else panic("a total is positive")
-  shares.decimal_text(tenths.quotient, 1) + "%"
+  percent_text(tenths.quotient, 1)
 }
 
 pub fn outclassed_section(game: Game, outclassed: [Outclassed]) -> Text {
@@ -91,7 +92,7 @@ fn comparison_table(game: Game, entry: Outclassed) -> Text {
   for opponent, name in game.names {
     own_rate = points_text(game.matchups.rates[entry.faction][opponent])
     wins = entry.blend.mix.count_wins(game.matchups, opponent)
-    blend_rate = shares.decimal_text(wins, places).without_trailing_zeros()
+    blend_rate = decimal_text(wins, places).without_trailing_zeros()
     rows.push([name, "{own_rate}%", "{blend_rate}%"])
   }
 
@@ -132,7 +133,7 @@ fn ranking_table(game: Game, before: Mix, listed: [Tweak], candidates: [Candidat
   ]
   for at, candidate in candidates {
     gain = candidate.playable - before.played().size
-    moved = shares.decimal_text(big.Integer.from_i128(candidate.moved), Points.places)
+    moved = decimal_text(big.Integer.from_i128(candidate.moved), Points.places)
     rows.push([
       "{at + 1}",
       choice_text(listed, candidate.choice),

@@ -1,6 +1,7 @@
 // Rounds a mix to percentages that can be printed.
 import big { Integer }
 import ./mixes { Mix }
+import ./numerals { is_percentage, percent_text }
 
 // A mix whose weights count the last printed digit, so with one place, 125 is 12.5%.
 pub type Shares { pub readonly mix: Mix, pub readonly places: Size }
@@ -86,14 +87,7 @@ pub fn round_keeping_all(mix: Mix) -> Shares {
 }
 
 pub fn Shares.share_text(self, faction: Size) -> Text {
-  decimal_text(@mix.weights[faction], @places) + "%"
-}
+  claim is_percentage(result, @mix.weight(faction), @places)
 
-// Writes a count of the last digit, so that 5 with two places is 0.05.
-pub fn decimal_text(units: Integer, places: Size) -> Text {
-  require units.sign() >= 0
-
-  digits = units.decimal().pad_start(places + 1, '0')
-  point = digits.size - places
-  if places == 0 { digits } else { "{digits[..point]}.{digits[point..]}" }
+  percent_text(@mix.weights[faction], @places)
 }
