@@ -3,7 +3,7 @@ import ./matchups { Matchups, Rate, add_up, even, points_text }
 import ./sheet { Refusal, Row }
 
 // The names are in the header's order, as the factions of `matchups` are.
-pub data Game { names: List<Text>, matchups: Matchups }
+pub data Game { names: List<Text>, matchups: Matchups } where names.size == matchups.size()
 
 pub fn read(text: Str) -> Game {
   (header, rows) = sheet.read(text)

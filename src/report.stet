@@ -8,7 +8,7 @@ import ./mixes { Mix }
 import ./numerals { decimal_text, percent_text }
 import ./outclassing { Outclassed }
 import ./ranking { Candidate, Choice, Ranking }
-import ./shares { Shares }
+import ./shares { mix_text }
 import ./tweak_file
 import ./tweaks { Tweak }
 
@@ -71,17 +71,11 @@ pub fn outclassed_section(game: Game, outclassed: [Outclassed]) -> Text {
   }
 
   for entry in outclassed {
-    text += "\n{game.names[entry.faction]}: outclassed by {mix_text(game, entry.blend)}.\n\n"
+    text += "\n{game.names[entry.faction]}: outclassed by {mix_text(game.names, entry.blend)}.\n\n"
     text += comparison_table(game, entry)
   }
 
   text
-}
-
-fn mix_text(game: Game, rounded: Shares) -> Text {
-  rounded.mix.played()
-    .map(faction => "{rounded.share_text(faction)} {game.names[faction]}")
-    .join(" + ")
 }
 
 // The blend's rates aren't rounded, so every lead shows, and a reader can check it by hand.
@@ -120,7 +114,7 @@ pub fn tweaks_section(
   }
 
   if best.playable > before.played().size {
-    mix = mix_text(game, shares.round_keeping_all(best.mix))
+    mix = mix_text(game.names, shares.round_keeping_all(best.mix))
     text + "\nWith {choice_text(listed, best.choice)}, experts would play:\n{mix}\n"
   } else {
     text + "\nNo tweak or pair widens the set of factions worth playing.\n"

@@ -1,23 +1,33 @@
 // Rounds a mix to percentages that can be printed.
 import big { Integer }
 import ./mixes { Mix }
-import ./numerals { is_percentage, percent_text }
+import ./numerals { is_percentage, percent_text, percent_units }
 
 // A mix whose weights count the last printed digit, so with one place, 125 is 12.5%.
 pub type Shares { pub readonly mix: Mix, pub readonly places: Size }
   claim @mix.total.value() == 100 * big.power(10, @places)
 
+// Each share is off by less than one in its last digit, so a share of 0 stays 0.
+pub spec fn is_rounding_of(rounded: Shares, mix: Mix) -> Bool {
+  rounded.mix.weights.size == mix.weights.size and every faction, share in rounded.mix.weights {
+    error =
+      share.value() * mix.total.value() - mix.weights[faction].value() * rounded.mix.total.value()
+    error.abs() < mix.total.value()
+  }
+}
+
+// It's a rounding in which just the factions that the mix plays have a share.
+pub spec fn stands_for(rounded: Shares, mix: Mix) -> Bool {
+  is_rounding_of(rounded, mix) and every faction in 0..mix.weights.size {
+    (rounded.mix.weight(faction) > 0) == (mix.weight(faction) > 0)
+  }
+}
+
 // Rounds every share down, and then rounds up those that lost the most until they total 100. A tie
 // goes to the earlier faction.
 pub fn round(mix: Mix, places: Size) -> Shares {
   claim result.places == places and result.mix.weights.size == mix.weights.size
-
-  // Each share is off by less than one in its last digit, so a share of 0 stays 0.
-  claim every faction, share in result.mix.weights {
-    error =
-      share.value() * mix.total.value() - mix.weights[faction].value() * result.mix.total.value()
-    error.abs() < mix.total.value()
-  }
+  claim is_rounding_of(result, mix)
 
   whole = Integer.from_int(10).pow(places).mul_int(100)
   var shares = List<Integer>(), shortfalls = List<Integer>(), spare = whole
@@ -75,8 +85,7 @@ fn find_largest(numbers: [Integer]) -> Size {
 
 // Rounds to one decimal place, or to as many as it takes for no played faction to show as 0.
 pub fn round_keeping_all(mix: Mix) -> Shares {
-  claim result.mix.weights.size == mix.weights.size
-  claim every faction in 0..mix.weights.size { result.mix.plays(faction) == mix.plays(faction) }
+  claim stands_for(result, mix)
 
   var places: Size = 1
   loop {
@@ -90,4 +99,59 @@ pub fn Shares.share_text(self, faction: Size) -> Text {
   claim is_percentage(result, @mix.weight(faction), @places)
 
   percent_text(@mix.weights[faction], @places)
+}
+
+// The text has a term for each faction with a share and for no other, and the numbers that a reader
+// finds in those terms total 100.
+pub spec fn spells_mix(text: [u8], rounded: Shares, names: [Text]) -> Bool {
+  played = range_list(0, names.size).filter(faction => rounded.mix.weight(faction) > 0)
+  any terms: List<Text> {
+    text == terms.join(" + ")
+      and terms.sum(term => percent_units(term)) == 100 * big.power(10, rounded.places)
+      and terms.size == played.size
+      and every at, faction in played { is_term(terms[at], rounded, faction, names) }
+  }
+}
+
+// The term is the faction's share and then its name, as in "12.5% Elves".
+spec fn is_term(term: [u8], rounded: Shares, faction: Int, names: [Text]) -> Bool {
+  end = term.find_or_end('%') + 1
+  0 <= faction < names.size
+    and end <= term.size
+    and is_percentage(term[..end], rounded.mix.weight(faction), rounded.places)
+    and term[end..] == " " + names[faction]
+}
+
+// Writes a mix on one line, as in "62.5% Elves + 37.5% Orcs".
+pub fn mix_text(names: [Text], rounded: Shares) -> Text {
+  require names.size == rounded.mix.weights.size
+  claim spells_mix(result, rounded, names)
+
+  played = rounded.mix.played()
+  var terms = List<Text>()
+  for at, faction in played {
+    invariant terms.size == at
+    invariant every i in 0..at { is_term(terms[i], rounded, played[i], names) }
+    invariant terms.sum(term => percent_units(term))
+      == played[..at].sum(each => rounded.mix.weight(each))
+
+    terms.push(term_text(names, rounded, faction))
+  }
+
+  proof played_weights_add_up(rounded.mix)
+  terms.join(" + ")
+}
+
+fn term_text(names: [Text], rounded: Shares, faction: Size) -> Text {
+  claim is_term(result, rounded, faction, names)
+  claim percent_units(result) == rounded.mix.weight(faction)
+
+  "{rounded.share_text(faction)} {names[faction]}"
+}
+
+proof fn played_weights_add_up(mix: Mix) {
+  claim range_list(0, mix.weights.size)
+      .filter(faction => mix.weight(faction) > 0)
+      .sum(faction => mix.weight(faction))
+    == mix.total.value()
 }

@@ -18,3 +18,9 @@ test "the printed shares total exactly 100" (first: u32, rest: List<u32>) {
 
   expect total == 100
 }
+
+test "a mix's line names just the factions that have a share" {
+  names: List<Text> = ["Elves", "Orcs", "Dwarves"]
+  expect mix_text(names, round(mix_of([0, 3, 5]), 1)) == "37.5% Orcs + 62.5% Dwarves"
+  expect mix_text(names, round(mix_of([1, 0, 999]), 0)) == "100% Dwarves"
+}
