@@ -5,18 +5,25 @@ import ./equilibrium { Equilibrium }
 import ./matchup_file { Game }
 import ./matchups { Points, points_text }
 import ./mixes { Mix }
-import ./numerals { decimal_text, percent_text }
+import ./numerals { decimal_text, is_percentage, percent_text, percent_units }
 import ./outclassing { Outclassed }
 import ./ranking { Candidate, Choice, Ranking }
-import ./shares { mix_text }
+import ./shares { Shares, mix_text, spells_mix, stands_for }
+import ./theory { count_worth_playing, is_widest_equilibrium, outclasses }
 import ./tweak_file
 import ./tweaks { Tweak }
 
 pub fn equilibrium_section(game: Game, found: Equilibrium) -> Text {
+  proved require is_widest_equilibrium(found.mix, game.matchups)
+  claim result.starts_with(
+    "EQUILIBRIUM\n\nWorth playing: " + signed_decimal(count_worth_playing(game.matchups)) + " of "
+  )
+
+  proof theory.widest_plays_what_is_worth_playing(found.mix, game.matchups)
   playable = found.mix.played().size
   factions = game.names.size.with_noun("faction", "factions")
   var text = "EQUILIBRIUM\n\nWorth playing: {playable} of {factions}.\n\n"
-  text += equilibrium_table(game, found.mix)
+  text += unicode.format_table(equilibrium_rows(game, found.mix), [:left, :right, :right])
   text += "\nShares are rounded. Win rates are against the exact mix, and are rounded down.\n"
   if not found.is_unique {
     text += "Other mixes are equilibria too. This is the most even one.\n"
@@ -32,18 +39,62 @@ pub fn equilibrium_section(game: Game, found: Equilibrium) -> Text {
   text
 }
 
-// Lists the factions from the most played to the least, and the unplayed from the nearest miss.
-fn equilibrium_table(game: Game, mix: Mix) -> Text {
+// Each faction has one row, with its name and its share, and the numbers in that column total 100.
+spec fn lists_shares(rows: [List<Text>], rounded: Shares, names: [Text]) -> Bool {
+  rows.sum(row => share_in(row)) == 100 * big.power(10, rounded.places) and any order: List<Size> {
+    is_permutation(order.map(faction => Int(faction)), range_list(0, names.size))
+      and rows.size == order.size
+      and every at, row in rows { is_row_for(row, order[at], rounded, names) }
+  }
+}
+
+spec fn is_row_for(row: [Text], faction: Int, rounded: Shares, names: [Text]) -> Bool {
+  row.size >= 2
+    and 0 <= faction < names.size
+    and row[0] == names[faction]
+    and is_percentage(row[1], rounded.mix.weight(faction), rounded.places)
+}
+
+spec fn share_in(row: [Text]) -> Int {
+  if row.size >= 2 { percent_units(row[1]) } else { 0 }
+}
+
+fn equilibrium_rows(game: Game, mix: Mix) -> List<List<Text>> {
+  require mix.weights.size == game.names.size
+
+  // The factions' rows are between the heading and the total.
+  claim result.size >= 2 and any rounded: Shares {
+    stands_for(rounded, mix)
+      and lists_shares(result[1..result.size - 1], rounded, game.names)
+      and share_in(result[result.size - 1]) == 100 * big.power(10, rounded.places)
+  }
+
   rounded = shares.round_keeping_all(mix)
+  var rows: List<List<Text>> = [["Faction", "Share", "Wins against the mix"]]
+  rows.append(faction_rows(game, mix, rounded))
+  rows.push(["Total", percent_text(rounded.mix.total, rounded.places)])
+  rows
+}
+
+// Lists the factions from the most played to the least, and the unplayed from the nearest miss.
+fn faction_rows(game: Game, mix: Mix, rounded: Shares) -> List<List<Text>> {
+  require rounded.mix.weights.size == game.names.size
+  claim lists_shares(result, rounded, game.names)
+
   wins = List.filled_by(game.names.size, faction => mix.count_wins(game.matchups, faction))
   var order = List<Size>.filled_by(game.names.size, faction => faction)
+  spec unsorted = order
   order.sort_with((a, b) => {
     by_share = mix.weights[a].compare(mix.weights[b])
     by_share > 0 or (by_share == 0 and wins[a].compare(wins[b]) < 0)
   })
 
-  var rows: List<List<Text>> = [["Faction", "Share", "Wins against the mix"]]
-  for faction in order {
+  var rows = List<List<Text>>()
+  for at, faction in order {
+    invariant rows.size == at
+    invariant every i, row in rows { is_row_for(row, order[i], rounded, game.names) }
+    invariant rows.sum(row => share_in(row)) == order[..at].sum(each => rounded.mix.weight(each))
+
     rows.push([
       game.names[faction],
       rounded.share_text(faction),
@@ -51,8 +102,10 @@ fn equilibrium_table(game: Game, mix: Mix) -> Text {
     ])
   }
 
-  rows.push(["Total", percent_text(rounded.mix.total, rounded.places)])
-  unicode.format_table(rows, [:left, :right, :right])
+  prove unsorted.map(faction => Int(faction)) == range_list(0, game.names.size)
+  proof permutation_map(order, unsorted, faction => Int(faction))
+  prove unsorted.sum(each => rounded.mix.weight(each)) == rounded.mix.total.value()
+  rows
 }
 
 // The win rate of an opponent against whom the mix has these wins. It's rounded down, so that a
@@ -64,18 +117,39 @@ fn opposing_rate_text(mix: Mix, wins: big.Integer) -> Text {
   percent_text(tenths.quotient, 1)
 }
 
+// The text begins by calling the faction outclassed by a blend that, as printed, does outclass it.
+spec fn gives_verdict(text: [u8], entry: Outclassed, game: Game) -> Bool {
+  outclasses(entry.blend.mix, entry.faction, game.matchups) and any blend: Text {
+    spells_mix(blend, entry.blend, game.names)
+      and text.starts_with("\n" + game.names[entry.faction] + ": outclassed by " + blend + ".\n")
+  }
+}
+
 pub fn outclassed_section(game: Game, outclassed: [Outclassed]) -> Text {
-  var text = "OUTCLASSED\n"
+  proved require every entry in outclassed {
+    outclasses(entry.blend.mix, entry.faction, game.matchups)
+  }
+
+  claim outclassed.is_empty() or any verdicts: List<Text> {
+    result == "OUTCLASSED\n" + verdicts.join("")
+      and verdicts.size == outclassed.size
+      and every at, entry in outclassed { gives_verdict(verdicts[at], entry, game) }
+  }
+
   if outclassed.is_empty() {
-    text += "\nNo faction is outclassed by a blend of the others.\n"
+    return "OUTCLASSED\n\nNo faction is outclassed by a blend of the others.\n"
   }
 
-  for entry in outclassed {
-    text += "\n{game.names[entry.faction]}: outclassed by {mix_text(game.names, entry.blend)}.\n\n"
-    text += comparison_table(game, entry)
-  }
+  verdicts = outclassed.map(entry => verdict_text(game, entry))
+  "OUTCLASSED\n" + verdicts.join("")
+}
 
-  text
+fn verdict_text(game: Game, entry: Outclassed) -> Text {
+  proved require outclasses(entry.blend.mix, entry.faction, game.matchups)
+  claim gives_verdict(result, entry, game)
+
+  blend = mix_text(game.names, entry.blend)
+  "\n{game.names[entry.faction]}: outclassed by {blend}.\n\n" + comparison_table(game, entry)
 }
 
 // The blend's rates aren't rounded, so every lead shows, and a reader can check it by hand.
