@@ -26,7 +26,7 @@ pub spec fn is_choice(choice: Choice, tweak_count: Int) -> Bool {
     or (choice.size == 2 and choice[0] < choice[1] < tweak_count)
 }
 
-pub spec fn effects_of(choice: Choice, listed: [Tweak]) -> [Effect] {
+spec fn effects_of(choice: Choice, listed: [Tweak]) -> [Effect] {
   if not is_choice(choice, listed.size) { return [] }
   listed[choice[0]].effects + if choice.size == 2 { listed[choice[1]].effects } else { [] }
 }
@@ -41,7 +41,7 @@ pub spec fn is_solved(candidate: Candidate, matchups: Matchups, listed: [Tweak])
   }
 }
 
-pub spec fn is_impossible(entry: Impossible, matchups: Matchups, listed: [Tweak]) -> Bool {
+spec fn is_impossible(entry: Impossible, matchups: Matchups, listed: [Tweak]) -> Bool {
   is_choice(entry.choice, listed.size)
     and is_excess(entry.excess, matchups, effects_of(entry.choice, listed))
 }
@@ -55,34 +55,40 @@ spec fn units_in_row(before: Matchups, after: Matchups, a: Int, count: Int) -> I
   range_list(0, count).sum(b => (after.units(a, b) - before.units(a, b)).abs())
 }
 
-pub spec fn times_listed(choice: Choice, candidates: [Candidate], impossible: [Impossible]) -> Int {
+spec fn times_listed(choice: Choice, candidates: [Candidate], impossible: [Impossible]) -> Int {
   candidates.count(candidate => candidate.choice == choice)
     + impossible.count(entry => entry.choice == choice)
 }
 
 // More factions worth playing come first. Among equals, the smaller adjustment does: one tweak
 // before two, and then the fewest points moved.
-pub spec fn may_rank_above(a: Candidate, b: Candidate) -> Bool {
+spec fn may_rank_above(a: Candidate, b: Candidate) -> Bool {
   if a.playable != b.playable { return a.playable > b.playable }
   if a.choice.size != b.choice.size { return a.choice.size < b.choice.size }
   a.moved <= b.moved
 }
 
+// Every tweak and every pair is there once, either in its place or set aside as impossible.
+pub spec fn is_ranking(ranked: Ranking, matchups: Matchups, listed: [Tweak]) -> Bool {
+  (every candidate in ranked.candidates { is_solved(candidate, matchups, listed) })
+    and (every entry in ranked.impossible { is_impossible(entry, matchups, listed) })
+    and (every choice: Choice {
+      not is_choice(choice, listed.size)
+        or times_listed(choice, ranked.candidates, ranked.impossible) == 1
+    })
+    and every a, earlier in ranked.candidates {
+      every b, later in ranked.candidates { a >= b or may_rank_above(earlier, later) }
+    }
+}
+
 // Candidates that tie in every way stay in the list's order.
 pub fn rank(matchups: Matchups, listed: [Tweak]) -> Ranking {
-  claim every candidate in result.candidates { is_solved(candidate, matchups, listed) }
-  claim every entry in result.impossible { is_impossible(entry, matchups, listed) }
-  claim every choice: Choice {
-    if is_choice(choice, listed.size) {
-      times_listed(choice, result.candidates, result.impossible) == 1
-    }
-  }
+  claim is_ranking(result, matchups, listed)
 
+  // Whatever breaks a tie, a wider field never ranks below a narrower one.
   claim every a, earlier in result.candidates {
     every b, later in result.candidates {
-      if a < b {
-        earlier.playable >= later.playable and may_rank_above(earlier, later)
-      }
+      if a < b { earlier.playable >= later.playable }
     }
   }
 

@@ -7,7 +7,7 @@ import ./matchups { Points, points_text }
 import ./mixes { Mix }
 import ./numerals { decimal_text, is_percentage, percent_text, percent_units }
 import ./outclassing { Outclassed }
-import ./ranking { Candidate, Choice, Ranking }
+import ./ranking { Candidate, Choice, Impossible, Ranking, is_ranking }
 import ./shares { Shares, mix_text, spells_mix, stands_for }
 import ./theory { count_worth_playing, is_widest_equilibrium, outclasses }
 import ./tweak_file
@@ -19,12 +19,22 @@ pub fn equilibrium_section(game: Game, found: Equilibrium) -> Text {
     "EQUILIBRIUM\n\nWorth playing: " + signed_decimal(count_worth_playing(game.matchups)) + " of "
   )
 
+  claim any unicode.format_table(rows, _) returned table {
+    result.contains(table) and tabulates(rows, found.mix, game.names)
+  }
+
   proof theory.widest_plays_what_is_worth_playing(found.mix, game.matchups)
   playable = found.mix.played().size
   factions = game.names.size.with_noun("faction", "factions")
-  var text = "EQUILIBRIUM\n\nWorth playing: {playable} of {factions}.\n\n"
-  text += unicode.format_table(equilibrium_rows(game, found.mix), [:left, :right, :right])
-  text += "\nShares are rounded. Win rates are against the exact mix, and are rounded down.\n"
+  table = unicode.format_table(equilibrium_rows(game, found.mix), [:left, :right, :right])
+  heading = "EQUILIBRIUM\n\nWorth playing: {playable} of {factions}.\n\n"
+  text = heading + table + "\n" + footnotes(game, found)
+  prove appears_at(text, table, heading.size)
+  text
+}
+
+fn footnotes(game: Game, found: Equilibrium) -> Text {
+  var text = "Shares are rounded. Win rates are against the exact mix, and are rounded down.\n"
   if not found.is_unique {
     text += "Other mixes are equilibria too. This is the most even one.\n"
   }
@@ -37,6 +47,15 @@ pub fn equilibrium_section(game: Game, found: Equilibrium) -> Text {
   }
 
   text
+}
+
+// The rows are a heading, the mix's rounded shares and a total of 100.
+spec fn tabulates(rows: [List<Text>], mix: Mix, names: [Text]) -> Bool {
+  rows.size >= 2 and any rounded: Shares {
+    stands_for(rounded, mix)
+      and lists_shares(rows[1..rows.size - 1], rounded, names)
+      and share_in(rows[rows.size - 1]) == 100 * big.power(10, rounded.places)
+  }
 }
 
 // Each faction has one row, with its name and its share, and the numbers in that column total 100.
@@ -61,13 +80,7 @@ spec fn share_in(row: [Text]) -> Int {
 
 fn equilibrium_rows(game: Game, mix: Mix) -> List<List<Text>> {
   require mix.weights.size == game.names.size
-
-  // The factions' rows are between the heading and the total.
-  claim result.size >= 2 and any rounded: Shares {
-    stands_for(rounded, mix)
-      and lists_shares(result[1..result.size - 1], rounded, game.names)
-      and share_in(result[result.size - 1]) == 100 * big.power(10, rounded.places)
-  }
+  claim tabulates(result, mix, game.names)
 
   rounded = shares.round_keeping_all(mix)
   var rows: List<List<Text>> = [["Faction", "Share", "Wins against the mix"]]
@@ -175,27 +188,100 @@ pub fn tweaks_section(
   ranked: Ranking,
   top: Int?,
 ) -> Text {
-  best = ranked.candidates.first() else return "TWEAKS\n\nNo tweaks are listed.\n"
+  proved require is_widest_equilibrium(before, game.matchups)
+  proved require is_ranking(ranked, game.matchups, listed)
+
+  // The table has every candidate, or else the first `top`.
+  spec shown_count = min(top else ranked.candidates.size, ranked.candidates.size)
+  claim listed.is_empty() or any unicode.format_table(rows, _) returned table {
+    result.starts_with("TWEAKS\n\n" + table)
+      and lists_candidates(rows, ranked.candidates[..shown_count], listed)
+  }
+
+  // However few are shown, the pairs that couldn't be ranked are named.
+  claim listed.is_empty() or result.contains(not_ranked_text(game, listed, ranked.impossible))
+
+  if listed.is_empty() { return "TWEAKS\n\nNo tweaks are listed.\n" }
   shown = ranked.candidates.first_items(top else ranked.candidates.size)
-  var text = "TWEAKS\n\n" + ranking_table(game, before, listed, shown)
+  rows = ranking_rows(game, before, listed, shown)
+  var text = "TWEAKS\n\n" + unicode.format_table(rows, [:right, :left, :right, :right])
   if shown.size < ranked.candidates.size {
     text += "\nThese are the first {shown.size} of {ranked.candidates.size}.\n"
   }
 
-  if not ranked.impossible.is_empty() { text += "\nNot ranked, since no such win rate exists:\n" }
-  for entry in ranked.impossible {
-    text += "With {choice_text(listed, entry.choice)}, {tweak_file.describe(entry.excess, game.names)}.\n"
+  spec start = text.size
+  not_ranked = not_ranked_text(game, listed, ranked.impossible)
+  text += not_ranked
+  if ranked.candidates.first() is some(best) and best.playable > before.played().size {
+    text += "\n" + best_mix_text(game, listed, best)
+  } else {
+    text += "\nNo tweak or pair widens the set of factions worth playing.\n"
   }
 
-  if best.playable > before.played().size {
-    mix = mix_text(game.names, shares.round_keeping_all(best.mix))
-    text + "\nWith {choice_text(listed, best.choice)}, experts would play:\n{mix}\n"
-  } else {
-    text + "\nNo tweak or pair widens the set of factions worth playing.\n"
+  prove appears_at(text, not_ranked, start)
+  text
+}
+
+fn not_ranked_text(game: Game, listed: [Tweak], impossible: [Impossible]) -> Text {
+  claim every entry in impossible {
+    result.contains("With " + choice_text(listed, entry.choice) + ", ")
+  }
+
+  if impossible.is_empty() { return "" }
+  var text = "\nNot ranked, since no such win rate exists:\n"
+  for at, entry in impossible {
+    invariant every earlier in impossible[..at] {
+      text.contains("With " + choice_text(listed, earlier.choice) + ", ")
+    }
+
+    text += "With {choice_text(listed, entry.choice)}, "
+    text += "{tweak_file.describe(entry.excess, game.names)}.\n"
+  }
+
+  text
+}
+
+fn best_mix_text(game: Game, listed: [Tweak], best: Candidate) -> Text {
+  claim any rounded: Shares {
+    stands_for(rounded, best.mix) and any mix: Text {
+      spells_mix(mix, rounded, game.names) and result.ends_with(":\n" + mix + "\n")
+    }
+  }
+
+  mix = mix_text(game.names, shares.round_keeping_all(best.mix))
+  "With {choice_text(listed, best.choice)}, experts would play:\n{mix}\n"
+}
+
+// Below the heading, there's a row for each candidate, in the same order.
+spec fn lists_candidates(rows: [List<Text>], candidates: [Candidate], listed: [Tweak]) -> Bool {
+  rows.size == 1 + candidates.size and every at, candidate in candidates {
+    shows_candidate(rows[at + 1], at + 1, candidate, listed)
   }
 }
 
-fn ranking_table(game: Game, before: Mix, listed: [Tweak], candidates: [Candidate]) -> Text {
+// The row has the candidate's rank, the names of its tweaks and its count of factions.
+spec fn shows_candidate(row: [Text], rank: Int, candidate: Candidate, listed: [Tweak]) -> Bool {
+  row.size >= 3
+    and row[0] == signed_decimal(rank)
+    and names_choice(row[1], candidate.choice, listed)
+    and row[2].starts_with(signed_decimal(candidate.playable) + " (")
+}
+
+spec fn names_choice(text: [u8], choice: Choice, listed: [Tweak]) -> Bool {
+  if not ranking.is_choice(choice, listed.size) { return false }
+  first = listed[choice[0]].name
+  if choice.size == 1 { text == first } else { text == first + " + " + listed[choice[1]].name }
+}
+
+fn ranking_rows(
+  game: Game,
+  before: Mix,
+  listed: [Tweak],
+  candidates: [Candidate],
+) -> List<List<Text>> {
+  proved require every candidate in candidates { ranking.is_choice(candidate.choice, listed.size) }
+  claim lists_candidates(result, candidates, listed)
+
   var rows: List<List<Text>> = [
     ["Rank", "Tweaks", "Worth playing", "Points moved", "Comes in", "Drops out"],
   ]
@@ -212,10 +298,12 @@ fn ranking_table(game: Game, before: Mix, listed: [Tweak], candidates: [Candidat
     ])
   }
 
-  unicode.format_table(rows, [:right, :left, :right, :right])
+  rows
 }
 
 fn choice_text(listed: [Tweak], choice: Choice) -> Text {
+  claim if ranking.is_choice(choice, listed.size) { names_choice(result, choice, listed) }
+
   choice.map(at => listed[at].name).join(" + ")
 }
 

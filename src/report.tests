@@ -51,11 +51,11 @@ test "an outclassed faction comes with its blend, and the exact rates of both" {
     .ends_with("No faction is outclassed by a blend of the others.\n")
 }
 
-fn tweaks_of(rows: Str) -> Text {
+fn tweaks_of(rows: Str, top: Int? = none) -> Text {
   game = matchup_file.read(",A,B\nA,,50\nB,50,\n") catch e { panic("{e}") }
   listed = tweak_file.read("tweak,faction,opponent,change\n{rows}", game) catch e { panic("{e}") }
   before = equilibrium.solve(game.matchups).mix
-  tweaks_section(game, before, listed, ranking.rank(game.matchups, listed), none)
+  tweaks_section(game, before, listed, ranking.rank(game.matchups, listed), top)
 }
 
 test "says which pairs aren't ranked, and when nothing helps" {
@@ -73,4 +73,28 @@ test "says which pairs aren't ranked, and when nothing helps" {
 
     """
   expect tweaks_of("") == "TWEAKS\n\nNo tweaks are listed.\n"
+}
+
+test "with --top, a pair that isn't ranked is still named" {
+  expect tweaks_of("Big,A,B,30\nSmall,B,*,-20.5", top: 1).lines()[2..] == [
+    "Rank  Tweaks  Worth playing  Points moved  Comes in  Drops out",
+    "   1  Small          1 (-1)          20.5  -         B",
+    "",
+    "These are the first 1 of 2.",
+    "",
+    "Not ranked, since no such win rate exists:",
+    "With Big + Small, A would win 100.5% against B.",
+    "",
+    "No tweak or pair widens the set of factions worth playing.",
+  ]
+}
+
+// The tweak file refuses such a tweak, but the report doesn't count on that.
+test "a tweak is named even if nothing at all can be ranked" {
+  game = matchup_file.read(",A,B\nA,,50\nB,50,\n")
+  effect = tweaks.Effect { faction: 0, opponent: 1, change: 51 }
+  listed = [Tweak { name: "Huge", effects: [effect] }]
+  before = equilibrium.solve(game.matchups).mix
+  expect tweaks_section(game, before, listed, ranking.rank(game.matchups, listed), none)
+    .contains("With Huge, A would win 101% against B.")
 }
