@@ -1,3 +1,7 @@
+import csv
+import random
+import ./samples { FactionCount, matchups_from }
+
 fn problems_in(text: Str) -> List<Text> {
   _ = read(text) catch refusal { return refusal.problems }
   []
@@ -47,3 +51,33 @@ expect problems_in(",A,B\nA,50,50\n") == ["B has no row"]
 expect problems_in(",A\nA,50\n\nA,50\n") == ["line 4: A already has a row"]
 expect problems_in(",A\nB,50\n") == ["line 2: B isn't in the header"]
 expect problems_in(",A\n\"A,50\n") == ["line 2: a quote isn't closed"]
+
+// The proofs start from the cells, so this covers the way there from the text.
+test "a table reads back whatever its rows' order, quoting, case and spacing" (
+  size: FactionCount,
+  rates: [Rate; 21],
+  seed: u64,
+) {
+  table = matchups_from(size, rates)
+  all_names: List<Text> = ["Elves", "Orcs, Wild", "The \"Old\" Ones", "Élite", "50", "-", "A + B"]
+  names = all_names[..size]
+  var rng = random.new(seed), rows = List<List<Text>>()
+  for faction, name in names {
+    cells = table.rates[faction].map(rate => match rng.below(3) {
+      0 => rate.text()
+      1 => "{points_text(rate)}%"
+      else => " {points_text(rate)} % "
+    })
+
+    rows.push([" {name.upper_ascii()}"] + cells)
+  }
+
+  rows.push(List<Text>.filled(size + 1, " "))
+  rng.shuffle(edit rows)
+  var text = ""
+  csv.add_exact_row(edit text, ["Faction"] + names, ',')
+  for row in rows { csv.add_exact_row(edit text, row, ',') }
+
+  game = read(text)
+  expect game.names == names and game.matchups.rates == table.rates
+}

@@ -37,6 +37,8 @@ pub fn read(text: Str) -> (Row, List<Row>) {
 
 // Returns the name in this column, which is then safe to print.
 pub fn Row.name(self, column: Size) -> Text {
+  claim if succeeds { result == @cells[column] }
+
   name = @cells[column]
   if name.is_empty() { fail @refusal("the name in column {column + 1} is empty") }
   if name.char_list().any(char => char.is_unsafe_to_print()) {
@@ -47,7 +49,20 @@ pub fn Row.name(self, column: Size) -> Text {
 }
 
 // Names match whatever their case.
+pub spec fn is_same_name(a: Str, b: Str) -> Bool { unicode.name_key(a) == unicode.name_key(b) }
+
+pub spec fn are_distinct(names: [Text]) -> Bool {
+  every a in 0..names.size {
+    every b in 0..a { not is_same_name(names[a], names[b]) }
+  }
+}
+
 pub fn find_name(names: [Text], name: Str) -> Size? {
+  claim if result is some(at) { at < names.size and is_same_name(names[at], name) }
+  claim if result is none {
+    every known in names { not is_same_name(known, name) }
+  }
+
   key = unicode.name_key(name)
   names.find_where(known => unicode.name_key(known) == key)
 }
