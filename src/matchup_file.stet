@@ -1,14 +1,9 @@
 // Reads the matchup table: a header that names the factions, and then a row of win rates for each.
 import ./matchups { Matchups, Rate, add_up, even, is_consistent, is_square, points_text }
-import ./sheet { Refusal, Row, are_distinct, is_same_name }
+import ./sheet { Refusal, Row, are_distinct }
 
 // The names are in the header's order, as the factions of `matchups` are.
 pub data Game { names: List<Text>, matchups: Matchups } where names.size == matchups.size()
-
-// The row begins with the name.
-spec fn is_row_of(row: Row, name: Str) -> Bool {
-  row.cells.size > 0 and is_same_name(name, row.cells[0])
-}
 
 // The cell is that number, or it's on the diagonal and was left blank for 50%.
 spec fn gives_rate(cell: Str, rate: Rate, is_diagonal: Bool) -> Bool {
@@ -30,14 +25,14 @@ spec fn gives_rates(row: Row, against: [Rate], faction: Int) -> Bool {
 spec fn are_rates_in(rates: [List<Rate>], rows: [Row], names: [Text]) -> Bool {
   rates.size == names.size
     and (every name in names {
-      any row in rows { is_row_of(row, name) }
+      any row in rows { row.is_for(name) }
     })
     and (every row in rows {
-      any name in names { is_row_of(row, name) }
+      any name in names { row.is_for(name) }
     })
     and every row in rows {
       every faction, name in names {
-        not is_row_of(row, name) or gives_rates(row, rates[faction], faction)
+        not row.is_for(name) or gives_rates(row, rates[faction], faction)
       }
     }
 }
@@ -103,14 +98,14 @@ fn in_header_order(rows: [Row], names: [Text]) -> List<Row> {
   proved require are_distinct(names)
   claim if succeeds {
     result.size == names.size
-      and (every faction, row in result { rows.has(row) and is_row_of(row, names[faction]) })
+      and (every faction, row in result { rows.has(row) and row.is_for(names[faction]) })
       and every row in rows { result.has(row) }
   }
 
   var by_faction = Map<Size, Row>()
   for at, row in rows {
     invariant every faction, known in by_faction {
-      faction < names.size and rows.has(known) and is_row_of(known, names[faction])
+      faction < names.size and rows.has(known) and known.is_for(names[faction])
     }
 
     invariant every done in rows[..at] {

@@ -51,6 +51,11 @@ pub fn Row.name(self, column: Size) -> Text {
 // Names match whatever their case.
 pub spec fn is_same_name(a: Str, b: Str) -> Bool { unicode.name_key(a) == unicode.name_key(b) }
 
+// The row begins with the name.
+pub spec fn Row.is_for(self, name: Str) -> Bool {
+  @cells.size > 0 and is_same_name(name, @cells[0])
+}
+
 pub spec fn are_distinct(names: [Text]) -> Bool {
   every a in 0..names.size {
     every b in 0..a { not is_same_name(names[a], names[b]) }
