@@ -32,6 +32,38 @@ fn load<T: Owned>(file: cli.File, parse: fn(Str) -> T fails Refusal) -> T {
 }
 
 fn run(options: Options) {
+  // Nothing is printed for a table that's refused.
+  claim if matchup_file.read failed _ { fails and io.with_stdout never called }
+
+  // The sections, which have claims of their own, are about what was read and asked for.
+  claim before report.equilibrium_section(about, _) {
+    last matchup_file.read returned parsed and parsed == about
+  }
+
+  claim before report.outclassed_section(about, _) {
+    last matchup_file.read returned parsed and parsed == about
+  }
+
+  claim before report.tweaks_section(about, _, proposed, _, top) {
+    last matchup_file.read returned parsed
+      and parsed == about
+      and last tweak_file.read returned all
+      and all == proposed
+      and top == options.top
+  }
+
+  // They're printed as they are, and none is left out.
+  claim if succeeds {
+    last report.equilibrium_section returned first
+      and last report.outclassed_section returned second
+      and if options.tweaks is none {
+        io.printed() == first + "\n" + second
+      } else {
+        last report.tweaks_section returned third
+          and io.printed() == first + "\n" + second + "\n" + third
+      }
+  }
+
   game = load(options.matchups, text => matchup_file.read(text))
   listed: List<Tweak>? = if options.tweaks is some(file) {
     load(file, text => tweak_file.read(text, game))

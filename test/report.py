@@ -117,3 +117,11 @@ uneven = make_table(30, with_tiers)
 uneven[29][28] += Decimal("1e-15")
 refused = run(uneven, tweak_count=0)
 assert refused.returncode == 1 and refused.stdout == "" and "not 100%" in refused.stderr
+
+# Writing to /dev/full fails as it would on a full disk.
+if os.path.exists("/dev/full"):
+    run(make_table(3, with_ties), tweak_count=0)
+    with open("/dev/full", "w") as full:
+        command = [os.environ["PROGRAM"], "matchups.csv"]
+        lost = subprocess.run(command, stdout=full, stderr=subprocess.PIPE, text=True, timeout=300)
+    assert lost.returncode == 3 and "the report is incomplete" in lost.stderr
