@@ -51,13 +51,8 @@ type SmallCount = Int where 1 <= it <= 4
 // Every way to deal up to 12 games among the factions that no faction beats, by plain arithmetic.
 // With four factions and margins of 5 or 10, every corner of the set of equilibria is among them.
 fn coarse_equilibria(table: Matchups) -> List<List<Int>> {
-  var deals: List<List<Int>> = [[]]
-  for _ in 0..table.size() {
-    deals = deals.flat_map(deal => List.filled_by(13 - deal.sum(), games => deal + [games]))
-  }
-
-  deals.filter(deal => {
-    deal.sum() > 0 and table.rates.all(rates => {
+  samples.deals(table.size(), 12).filter(deal => {
+    table.rates.all(rates => {
       List.filled_by(deal.size, opponent => (rates[opponent] - 50) * deal[opponent]).sum() <= 0
     })
   })

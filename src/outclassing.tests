@@ -63,3 +63,36 @@ test "no outclassed faction is missed" (size: FactionCount, rates: [Rate; 21]) {
 test "no outclassed faction is missed among ties" (size: FactionCount, edges: [Edge; 21]) {
   expect_none_missed(tied_matchups(size, edges))
 }
+
+// The blend's smallest lead over the faction, times the sum of its weights.
+fn smallest_lead(weights: [Int], table: Matchups, faction: Size) -> Int {
+  leads = List.filled_by(table.size(), opponent => {
+    own = table.rates[faction][opponent]
+    List
+      .filled_by(weights.size, other => {
+        weights[other] * (table.rates[other][opponent] - own).to_int(:down)
+      })
+      .sum()
+  })
+
+  leads.min() else panic("a table has a faction")
+}
+
+type SmallCount = Int where 2 <= it <= 5
+
+test "a plain search finds no blend with a greater smallest lead, and none that was missed" (
+  size: SmallCount,
+  edges: [Edge; 21],
+) {
+  table = tied_matchups(size, edges)
+  outclassed = find_all(table, equilibrium.solve(table).mix).map(entry => entry.faction)
+  for faction in 0..size {
+    best = ratio(best_blend(table, faction))
+    best_lead = smallest_lead(best, table, faction)
+    expect outclassed.has(faction) == (best_lead > 0)
+    for deal in samples.deals(size, 6) {
+      if deal[faction] > 0 { continue }
+      expect smallest_lead(deal, table, faction) * best.sum() <= best_lead * deal.sum()
+    }
+  }
+}

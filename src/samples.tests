@@ -46,3 +46,13 @@ pub fn matchups_from(size: FactionCount, upper_rates: [Rate]) -> Matchups {
 pub fn tied_matchups(size: FactionCount, edges: [Edge; 21]) -> Matchups {
   matchups_from(size, edges.map(edge => edge.rate))
 }
+
+// Every way to deal from 1 to `most` games among the factions.
+pub fn deals(size: Size, most: Size) -> List<List<Int>> {
+  var all: List<List<Int>> = [[]]
+  for _ in 0..size {
+    all = all.flat_map(deal => List.filled_by(most + 1 - deal.sum(), games => deal + [games]))
+  }
+
+  all.filter(deal => deal.sum() > 0)
+}

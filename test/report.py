@@ -7,6 +7,7 @@ import re
 import subprocess
 from decimal import Decimal
 from fractions import Fraction
+from itertools import combinations
 
 
 def make_table(size, draw_rate):
@@ -18,18 +19,43 @@ def make_table(size, draw_rate):
     return rates
 
 
-def run(rates, tweak_count):
+def make_tweak(size):
+    """Returns rows of (faction, opponent, change): one against everyone, and often one more."""
+    effects = [(rng.randrange(size), "*", rng.randint(-3, 3))]
+    if size > 1 and rng.random() < 0.5:
+        effects.append((*rng.sample(range(size), 2), Decimal(rng.randint(-50, 50)) / 10))
+    return effects
+
+
+def tweaked(rates, effects):
+    after = [list(row) for row in rates]
+    for faction, opponent, change in effects:
+        for other in range(len(rates)) if opponent == "*" else [opponent]:
+            after[faction][other] += change
+            after[other][faction] -= change
+    return after
+
+
+def run(rates, tweaks):
+    """The table's rows are shuffled, and the tweaks' second rows come after all their first."""
     size = len(rates)
     with open("matchups.csv", "w") as file:
         print("", *(f"F{faction}" for faction in range(size)), sep=",", file=file)
-        for faction, row in enumerate(rates):
-            print(f"F{faction}", *(f"{rate:f}" for rate in row), sep=",", file=file)
+        for faction in rng.sample(range(size), size):
+            print(f"F{faction}", *(f"{rate:f}" for rate in rates[faction]), sep=",", file=file)
     with open("tweaks.csv", "w") as file:
         print("tweak,faction,opponent,change", file=file)
-        for tweak in range(tweak_count):
-            print(f"T{tweak},F{rng.randrange(size)},*,{rng.randint(-3, 3)}", file=file)
+        for row in range(2):
+            for tweak, effects in enumerate(tweaks):
+                for faction, opponent, change in effects[row : row + 1]:
+                    against = "*" if opponent == "*" else f"F{opponent}"
+                    print(f"T{tweak},F{faction},{against},{change}", file=file)
     command = [os.environ["PROGRAM"], "matchups.csv", "tweaks.csv"]
     return subprocess.run(command, capture_output=True, text=True, timeout=300)
+
+
+def numbers_in(text):
+    return [int(number) for number in re.findall(r"\d+", text)]
 
 
 def read_mix(text):
@@ -43,6 +69,7 @@ def win_rate(mix, rates, opponent):
 
 
 def check_equilibrium(text, rates):
+    """Returns the factions that are worth playing."""
     rows = re.findall(r"^F(\d+) +([\d.]+)% +([\d.]+)%$", text, re.M)
     mix = {int(faction): Fraction(share) for faction, share, _ in rows}
     assert len(mix) == len(rates) and sum(mix.values()) == 100
@@ -56,6 +83,7 @@ def check_equilibrium(text, rates):
         rate = 100 - win_rate(mix, rates, int(faction))
         assert Fraction(shown) - rounding <= rate <= Fraction(shown) + Fraction("0.1") + rounding
         assert Fraction(shown) == 50 if Fraction(share) > 0 else Fraction(shown) <= 50
+    return {faction for faction, share in mix.items() if share > 0}
 
 
 def check_outclassed(text, rates):
@@ -68,24 +96,48 @@ def check_outclassed(text, rates):
         for opponent, (own, blended) in enumerate(rows):
             assert Decimal(own) == rates[int(faction)][opponent]
             assert Fraction(blended) == win_rate(blend, rates, opponent) > Fraction(own)
+
+    # One faction is a blend too, so any that another beats against every opponent must be listed.
+    listed = {int(faction) for faction, _, _ in entries}
+    for faction, own in enumerate(rates):
+        if any(all(theirs > ours for theirs, ours in zip(other, own)) for other in rates):
+            assert faction in listed
     return len(entries)
 
 
-def check_ranking(text, tweak_count):
-    counts = [int(count) for count in re.findall(r"(\d+) \([+-]\d+\)", text)]
-    assert len(counts) == tweak_count * (tweak_count + 1) // 2
-    assert counts == sorted(counts, reverse=True)
-    for best_mix in re.findall(r"experts would play:\n(.*)", text):
-        assert len(read_mix(best_mix)) == counts[0]
+def check_ranking(text, rates, tweaks, playable):
+    rows = [re.split(r"  +", row) for row in re.findall(r"^ *\d+  (T.*)", text, re.M)]
+    keys, fields = [], []
+    for names, count_text, moved, comes_in, drops_out in rows:
+        choice = numbers_in(names)
+        after = tweaked(rates, [effect for tweak in choice for effect in tweaks[tweak]])
+        changes = [abs(new - old) for pair in zip(after, rates) for new, old in zip(*pair)]
+        assert Decimal(moved) * 2 == sum(changes)
+
+        gained, lost = set(numbers_in(comes_in)), set(numbers_in(drops_out))
+        assert lost <= playable and not gained & playable
+        field = (playable | gained) - lost
+        assert count_text == f"{len(field)} ({len(field) - len(playable):+})"
+        keys.append((-len(field), len(choice), Decimal(moved), choice))
+        fields.append((names, field))
+
+    assert keys == sorted(keys)
+    choices = [list(choice) for size in (1, 2) for choice in combinations(range(len(tweaks)), size)]
+    assert sorted(key[-1] for key in keys) == sorted(choices)
+
+    best = re.findall(r"With (.*), experts would play:\n(.*)", text)
+    widest = [(names, field) for names, field in fields[:1] if len(field) > len(playable)]
+    assert [(names, set(read_mix(mix))) for names, mix in best] == widest
 
 
 def check(rates, tweak_count):
     """Returns how many factions are outclassed."""
-    result = run(rates, tweak_count)
+    tweaks = [make_tweak(len(rates)) for _ in range(tweak_count)]
+    result = run(rates, tweaks)
     assert result.returncode == 0, result.stderr
-    equilibrium, outclassed, tweaks = re.split(r"\n(?:OUTCLASSED|TWEAKS)\n", result.stdout)
-    check_equilibrium(equilibrium, rates)
-    check_ranking(tweaks, tweak_count)
+    equilibrium, outclassed, ranking = re.split(r"\n(?:OUTCLASSED|TWEAKS)\n", result.stdout)
+    playable = check_equilibrium(equilibrium, rates)
+    check_ranking(ranking, rates, tweaks, playable)
     return check_outclassed(outclassed, rates)
 
 
@@ -115,12 +167,12 @@ for _ in range(100):
 
 uneven = make_table(30, with_tiers)
 uneven[29][28] += Decimal("1e-15")
-refused = run(uneven, tweak_count=0)
+refused = run(uneven, tweaks=[])
 assert refused.returncode == 1 and refused.stdout == "" and "not 100%" in refused.stderr
 
 # Writing to /dev/full fails as it would on a full disk.
 if os.path.exists("/dev/full"):
-    run(make_table(3, with_ties), tweak_count=0)
+    run(make_table(3, with_ties), tweaks=[])
     with open("/dev/full", "w") as full:
         command = [os.environ["PROGRAM"], "matchups.csv"]
         lost = subprocess.run(command, stdout=full, stderr=subprocess.PIPE, text=True, timeout=300)
