@@ -77,8 +77,9 @@ fn read_names(header: Row) -> List<Text> {
 }
 
 fn read_rates(rows: [Row], names: [Text]) -> List<List<Rate>> {
-  proved require names.size > 0 and are_distinct(names)
-  claim if succeeds { is_square(result) and are_rates_in(result, rows, names) }
+  require names.size > 0
+  claim if succeeds { is_square(result) }
+  claim if succeeds and are_distinct(names) { are_rates_in(result, rows, names) }
 
   ordered = in_header_order(rows, names)
   var rates = List<List<Rate>>()
@@ -95,7 +96,6 @@ fn read_rates(rows: [Row], names: [Text]) -> List<List<Rate>> {
 }
 
 fn in_header_order(rows: [Row], names: [Text]) -> List<Row> {
-  proved require are_distinct(names)
   claim if succeeds {
     result.size == names.size
       and (every faction, row in result { rows.has(row) and row.is_for(names[faction]) })
