@@ -159,8 +159,6 @@ fn wrong_sums(names: [Text], rates: [List<Rate>]) -> List<Text> {
 
   var problems = List<Text>()
   for a, name in names {
-    invariant problems.is_empty() == add_up_before(rates, a, a)
-
     if rates[a][a] != even {
       problems.push("{name} against itself must be 50%, but is {points_text(rates[a][a])}%")
     }

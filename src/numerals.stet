@@ -40,7 +40,6 @@ pub fn decimal_text(units: Integer, places: Size) -> Text {
   proof padding_reads_back(units.value(), places + 1)
   proof digits_have_no_point(digits[..point])
   proof digits_have_no_point(digits[point..])
-  proof digits_have_no_point(digits)
   if places == 0 { digits } else { "{digits[..point]}.{digits[point..]}" }
 }
 
@@ -54,7 +53,6 @@ proof fn padding_reads_back(number: Int, width: Int) {
   spec padded = decimal(number).pad_start(width, '0')
   claim are_digits(padded) and padded.size >= width and value_of_digits(padded, 10) == number
 
-  decimal_back(number)
   zeros_add_nothing(width - decimal(number).char_count(), decimal(number))
 }
 

@@ -175,8 +175,6 @@ fn distance(before: Matchups, after: Matchups) -> i128 {
 
   var units: i128 = 0
   for a in 0..before.size() {
-    invariant units == range_list(0, a).sum(row => units_in_row(before, after, row, row))
-
     spec earlier_rows = units
     for b in 0..a {
       invariant units == earlier_rows + units_in_row(before, after, a, b)

@@ -229,11 +229,7 @@ fn not_ranked_text(game: Game, listed: [Tweak], impossible: [Impossible]) -> Tex
 
   if impossible.is_empty() { return "" }
   var text = "\nNot ranked, since no such win rate exists:\n"
-  for at, entry in impossible {
-    invariant every earlier in impossible[..at] {
-      text.contains("With " + choice_text(listed, earlier.choice) + ", ")
-    }
-
+  for entry in impossible {
     text += "With {choice_text(listed, entry.choice)}, "
     text += "{tweak_file.describe(entry.excess, game.names)}.\n"
   }

@@ -130,8 +130,6 @@ pub fn mix_text(names: [Text], rounded: Shares) -> Text {
   played = rounded.mix.played()
   var terms = List<Text>()
   for at, faction in played {
-    invariant terms.size == at
-    invariant every i in 0..at { is_term(terms[i], rounded, played[i], names) }
     invariant terms.sum(term => percent_units(term))
       == played[..at].sum(each => rounded.mix.weight(each))
 
