@@ -201,6 +201,12 @@ pub fn tweaks_section(
   // However few are shown, the pairs that couldn't be ranked are named.
   claim listed.is_empty() or result.contains(not_ranked_text(game, listed, ranked.impossible))
 
+  claim if ranked.candidates.first() is some(best)
+      and best.playable > count_worth_playing(game.matchups) {
+    ends_with_mix(result, best.mix, game.names)
+  }
+
+  proof theory.widest_plays_what_is_worth_playing(before, game.matchups)
   if listed.is_empty() { return "TWEAKS\n\nNo tweaks are listed.\n" }
   shown = ranked.candidates.first_items(top else ranked.candidates.size)
   rows = ranking_rows(game, before, listed, shown)
@@ -237,12 +243,17 @@ fn not_ranked_text(game: Game, listed: [Tweak], impossible: [Impossible]) -> Tex
   text
 }
 
-fn best_mix_text(game: Game, listed: [Tweak], best: Candidate) -> Text {
-  claim any rounded: Shares {
-    stands_for(rounded, best.mix) and any mix: Text {
-      spells_mix(mix, rounded, game.names) and result.ends_with(":\n" + mix + "\n")
+// The text's last line is the mix, rounded.
+spec fn ends_with_mix(text: [u8], mix: Mix, names: [Text]) -> Bool {
+  any rounded: Shares {
+    stands_for(rounded, mix) and any line: Text {
+      spells_mix(line, rounded, names) and text.ends_with(":\n" + line + "\n")
     }
   }
+}
+
+fn best_mix_text(game: Game, listed: [Tweak], best: Candidate) -> Text {
+  claim ends_with_mix(result, best.mix, game.names)
 
   mix = mix_text(game.names, shares.round_keeping_all(best.mix))
   "With {choice_text(listed, best.choice)}, experts would play:\n{mix}\n"
