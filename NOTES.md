@@ -25,7 +25,8 @@
 - Names match whatever their case, and spaces around a cell are dropped. A name can't be empty or hold
   a control character, and a faction can't be called `*`.
 - The table's rows may come in any order, its first cell is ignored, and so are rows of empty cells.
-- A number may end in `%`, and has at most 15 decimal places. One with more is refused, not rounded.
+- A number may end in `%` or have an exponent, as in `5e1`. One with a digit other than 0 after its
+  15th decimal place is refused, not rounded.
 - Every matchup that doesn't add up is reported at once. Other mistakes are reported one at a time.
 - An equilibrium's shares have one decimal place, or more if a played faction would show as 0. A
   blend's have as few as keep it ahead. When rounding ties, the earlier faction gets the spare digit.
