@@ -33,7 +33,7 @@ fn load<T: Owned>(file: cli.File, parse: fn(Str) -> T fails Refusal) -> T {
 
 fn run(options: Options) {
   // Nothing is printed for a table that's refused.
-  claim if matchup_file.read failed _ { fails and io.with_stdout never called }
+  claim if matchup_file.read failed _ { fails and io.printed() == "" }
 
   // The sections, which have claims of their own, are about what was read and asked for.
   claim before report.equilibrium_section(about, _) {
