@@ -52,12 +52,6 @@ proof fn padding_reads_back(number: Int, width: Int) {
 
   spec padded = decimal(number).pad_start(width, '0')
   claim are_digits(padded) and padded.size >= width and value_of_digits(padded, 10) == number
-
-  zeros_add_nothing(width - decimal(number).char_count(), decimal(number))
-}
-
-proof fn zeros_add_nothing(count: Int, digits: [u8]) {
-  claim value_of_digits(repeated_byte('0', count) + digits, 10) == value_of_digits(digits, 10)
 }
 
 proof fn digits_have_no_point(digits: [u8]) {

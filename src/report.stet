@@ -206,7 +206,6 @@ pub fn tweaks_section(
     ends_with_mix(result, best.mix, game.names)
   }
 
-  proof theory.widest_plays_what_is_worth_playing(before, game.matchups)
   if listed.is_empty() { return "TWEAKS\n\nNo tweaks are listed.\n" }
   shown = ranked.candidates.first_items(top else ranked.candidates.size)
   rows = ranking_rows(game, before, listed, shown)
