@@ -15,6 +15,13 @@ test "reads a table as a spreadsheet exports it, with its rows in any order" {
   expect game.matchups.rates == [[50, 52.5], [47.5, 50]]
 }
 
+test "spaces around a quoted cell are dropped, as they are around any other" {
+  game =
+    read("\u{feff}\"Faction\", Elves, \"Orcs, Wild\"\nElves, -, \"60\"\n\"Orcs, Wild\" , 40, -\n")
+  expect game.names == ["Elves", "Orcs, Wild"]
+  expect game.matchups.rates == [[50, 60], [40, 50]]
+}
+
 test "every matchup that doesn't add up is reported" {
   expect problems_in(",A,B,C\nA,,55,10\nB,46,51,0\nC,90,99.9,\n") == [
     "A against B (55%) and B against A (46%) add up to 101%, not 100%",
