@@ -58,6 +58,8 @@ expect problems_in(",A,B\nA,50,50\n") == ["B has no row"]
 expect problems_in(",A\nA,50\n\nA,50\n") == ["line 4: A already has a row"]
 expect problems_in(",A\nB,50\n") == ["line 2: B isn't in the header"]
 expect problems_in(",A\n\"A,50\n") == ["line 2: a quote isn't closed"]
+expect problems_in(",A\nA, \"50\n") == ["line 2: a quote isn't closed"]
+expect problems_in(",A\nA, \"5\" 0\n") == ["line 2: there's text after a cell's closing quote"]
 
 // The proofs start from the cells, so this covers the way there from the text.
 test "a table reads back whatever its rows' order, quoting, case and spacing" (

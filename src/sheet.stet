@@ -18,7 +18,8 @@ pub fn Row.refusal(self, problem: Str) -> Refusal { refusal("line {@line}: {prob
 // Returns the first row and the rest, with every cell trimmed. Rows of empty cells, which
 // spreadsheets leave behind, are dropped. Every other row has to be as long as the first.
 pub fn read(text: Str) -> (Row, List<Row>) {
-  var reader = csv.reader(text, ','), rows = List<Row>()
+  strict = csv.repair(text, ',', csv.Leniency { trim_around_quotes: true })
+  var reader = csv.reader(strict, ','), rows = List<Row>()
   while reader.next() catch e { fail refusal("line {e.line}: {e.kind.message()}") } {
     cells = reader.row.map(cell => Text(unicode.trim(cell)))
     if cells.any(cell => not cell.is_empty()) { rows.push(Row { line: reader.line, cells }) }
