@@ -50,6 +50,11 @@ expect problems_in(",A,*\n") == ["line 1: * can't be a faction's name"]
 expect problems_in(",A,a\n") == ["line 1: a is named twice"]
 expect problems_in(",A,\n") == ["line 1: the name in column 3 is empty"]
 
+// A zero-width space can't be seen in the file or in the report.
+expect problems_in(",A,A\u{200b}\n") == ["line 1: A\u{200b} is named twice"]
+expect problems_in(",A,*\u{200b}\n") == ["line 1: *\u{200b} can't be a faction's name"]
+expect problems_in(",A,\u{200b}\n") == ["line 1: the name in column 3 is empty"]
+
 expect problems_in(",A\u{1b}\n")
   == ["line 1: the name in column 2 has a line break or a control character"]
 

@@ -23,6 +23,11 @@ test "rows that share a name are one tweak, wherever they are" {
   ]
 }
 
+test "a no-break space in one row's name doesn't split a tweak in two" {
+  text = "tweak,faction,opponent,change\nNew points,A,B,1\nNew\u{a0}points,B,C,2\n"
+  expect read(text, game()).map(tweak => (tweak.name, tweak.effects.size)) == [("New points", 2)]
+}
+
 test "a file without its header is refused, so that its first tweak isn't lost" {
   _ = read("Up,A,B,1\n", game()) catch refusal {
     expect refusal.problems == ["line 1: expected the header tweak,faction,opponent,change"]
