@@ -20,3 +20,41 @@ test "names match in any case and either spelling of an accent, but not without 
   expect find_name(names, "e\u{301}lite") == 1
   expect find_name(names, "Elites") is none
 }
+
+// What pasting from a document or a chat leaves in a name, and a reader can't see.
+table Gap     | text: Str {
+  plain       | " "
+  doubled     | "  "
+  no_break    | "\u{a0}"
+  thin        | "\u{2009}"
+  ideographic | "\u{3000}"
+}
+
+table Hidden       | text: Str {
+  nothing          | ""
+  zero_width_space | "\u{200b}"
+  soft_hyphen      | "\u{ad}"
+  word_joiner      | "\u{2060}"
+  byte_order_mark  | "\u{feff}"
+  emoji_style      | "\u{fe0f}"
+}
+
+// Writes three letters, with a gap after each of the first `gaps`.
+fn pasted(letters: Str, gaps: Size, noise: [(Hidden, Gap, Hidden); 3]) -> Text {
+  var name = ""
+  for at, (before, gap, after) in noise {
+    name += "{before.text}{letters[at..at + 1]}{after.text}"
+    if at < gaps { name += gap.text }
+  }
+
+  name
+}
+
+test "names match just when a reader sees the same words" (
+  noise: [(Hidden, Gap, Hidden); 3],
+  other_noise: [(Hidden, Gap, Hidden); 3],
+) {
+  (letters, gaps) = (each("abc", "abd"), each(0..=2))
+  found = find_name([pasted("abc", 1, noise)], pasted(letters, gaps, other_noise))
+  expect (found is not none) == (letters == "abc" and gaps == 1)
+}
