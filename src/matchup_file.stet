@@ -64,7 +64,10 @@ fn read_names(header: Row) -> List<Text> {
   var names = List<Text>()
   for column in 1..header.cells.size {
     name = header.name(column)
-    if name == sheet.everyone { fail header.refusal("{name} can't be a faction's name") }
+    if sheet.name_key(name) == sheet.everyone {
+      fail header.refusal("{name} can't be a faction's name")
+    }
+
     if sheet.find_name(names, name) is not none { fail header.refusal("{name} is named twice") }
     names.push(name)
   }

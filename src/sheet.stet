@@ -41,7 +41,7 @@ pub fn Row.name(self, column: Size) -> Text {
   claim if succeeds { result == @cells[column] }
 
   name = @cells[column]
-  if name.is_empty() { fail @refusal("the name in column {column + 1} is empty") }
+  if name_key(name).is_empty() { fail @refusal("the name in column {column + 1} is empty") }
   if name.char_list().any(char => char.is_unsafe_to_print()) {
     fail @refusal("the name in column {column + 1} has a line break or a control character")
   }
@@ -49,8 +49,13 @@ pub fn Row.name(self, column: Size) -> Text {
   name
 }
 
-// Names match whatever their case.
-pub spec fn is_same_name(a: Str, b: Str) -> Bool { unicode.name_key(a) == unicode.name_key(b) }
+// What a reader sees of a name: its words, whatever their case and whichever spaces part them.
+pub fn name_key(name: Str) -> Text {
+  visible = unicode.split_where(name, char => unicode.is_default_ignorable(char)).join("")
+  unicode.name_key(unicode.words(visible).join(" "))
+}
+
+pub spec fn is_same_name(a: Str, b: Str) -> Bool { name_key(a) == name_key(b) }
 
 // The row begins with the name.
 pub spec fn Row.is_for(self, name: Str) -> Bool {
@@ -69,8 +74,8 @@ pub fn find_name(names: [Text], name: Str) -> Size? {
     every known in names { not is_same_name(known, name) }
   }
 
-  key = unicode.name_key(name)
-  names.find_where(known => unicode.name_key(known) == key)
+  key = name_key(name)
+  names.find_where(known => name_key(known) == key)
 }
 
 // Reads a cell such as 55, 52.5% or -3.
