@@ -98,3 +98,14 @@ test "a tweak is named even if nothing at all can be ranked" {
   expect tweaks_section(game, before, listed, ranking.rank(game.matchups, listed), none)
     .contains("With Huge, A would win 101% against B.")
 }
+
+test "a tweak that's named like a pair can be told from that pair" {
+  expect tweaks_of("Up,A,B,1\nOn,A,B,2\nUp + On,A,B,4").lines()[3..9] == [
+    `   1  Up                     1 (-1)             1  -         B`,
+    `   2  On                     1 (-1)             2  -         B`,
+    `   3  "Up + On"              1 (-1)             4  -         B`,
+    `   4  Up + On                1 (-1)             3  -         B`,
+    `   5  Up + "Up + On"         1 (-1)             5  -         B`,
+    `   6  On + "Up + On"         1 (-1)             6  -         B`,
+  ]
+}
