@@ -38,3 +38,5 @@
   listed as not ranked, even with `--top`.
 - Tweaks are ranked by the net count, so one that swaps a faction for another gains 0. Full ties keep
   the file's order.
+- In the ranking, a name that could be misread is in quotes: a tweak such as `"A + B"`, a faction such
+  as `"Orcs, Wild"`, `"-"`, and any that begins with a quote.

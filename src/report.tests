@@ -1,6 +1,5 @@
 import ./matchup_file
 import ./samples
-import ./sheet
 
 fn equilibrium_of(table: Str) -> Text {
   game = matchup_file.read(table) catch e { panic("{e}") }
