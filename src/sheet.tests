@@ -58,3 +58,13 @@ test "names match just when a reader sees the same words" (
   found = find_name([pasted("abc", 1, noise)], pasted(letters, gaps, other_noise))
   expect (found is not none) == (letters == "abc" and gaps == 1)
 }
+
+fn problems_in(text: Str) -> List<Text> {
+  _ = read(text) catch refusal { return refusal.problems }
+  []
+}
+
+test "a table with semicolons and decimal commas is told to use commas" {
+  expect problems_in("Faction;A;B\nA;-;60,5\nB;39,5;-\n")
+    == ["line 1: expected a header with commas between its cells"]
+}
