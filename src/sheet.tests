@@ -68,3 +68,10 @@ test "a table with semicolons and decimal commas is told to use commas" {
   expect problems_in("Faction;A;B\nA;-;60,5\nB;39,5;-\n")
     == ["line 1: expected a header with commas between its cells"]
 }
+
+test "a header that has no commas is blamed, whatever the rows hold" (rows: List<List<u8>>) {
+  separator = each(";", "\t", "|", " ")
+  lines = rows.map(row => row.map(number => "{number / 10},{number % 10}").join(separator))
+  expect problems_in("tweak{separator}faction\n" + lines.join("\n"))
+    == ["line 1: expected a header with commas between its cells"]
+}
