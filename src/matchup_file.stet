@@ -57,6 +57,7 @@ pub fn read(text: Str) -> Game {
 
 // The header's first cell is only a label.
 fn read_names(header: Row) -> List<Text> {
+  require header.cells.size >= 2
   claim if succeeds {
     result.size > 0 and result == header.cells[1..] and are_distinct(result)
   }
@@ -70,10 +71,6 @@ fn read_names(header: Row) -> List<Text> {
 
     if sheet.find_name(names, name) is not none { fail header.refusal("{name} is named twice") }
     names.push(name)
-  }
-
-  if names.is_empty() {
-    fail header.refusal("expected the factions' names, separated by commas")
   }
 
   names

@@ -45,7 +45,7 @@ test "a rate that isn't a percentage is refused, and never rounded" {
 }
 
 expect problems_in("\n") == ["the file is empty"]
-expect problems_in(";A;B\n") == ["line 1: expected the factions' names, separated by commas"]
+expect problems_in(";A;B\n") == ["line 1: expected a header with commas between its cells"]
 expect problems_in(",A,*\n") == ["line 1: * can't be a faction's name"]
 expect problems_in(",A,a\n") == ["line 1: a is named twice"]
 expect problems_in(",A,\n") == ["line 1: the name in column 3 is empty"]

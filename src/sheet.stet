@@ -27,6 +27,10 @@ pub fn read(text: Str) -> (Row, List<Row>) {
 
   if rows.is_empty() { fail refusal("the file is empty") }
   header = rows.remove(0)
+  if header.cells.size < 2 {
+    fail header.refusal("expected a header with commas between its cells")
+  }
+
   for row in rows {
     if row.cells.size != header.cells.size {
       fail row.refusal("expected {header.cells.size} cells, but found {row.cells.size}")
