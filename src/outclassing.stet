@@ -3,19 +3,29 @@ import big { Integer }
 import ./matchups { Matchups }
 import ./mixes { Mix }
 import ./shares { Shares }
-import ./theory { outclasses }
+import ./theory { is_best_reply, is_outclassed, outclasses }
 import ./zero_sum
 
 pub data Outclassed { faction: Size, blend: Shares }
 
-// The factions that the equilibrium plays are skipped, as `theory.outclassed_is_never_played`
-// allows.
+// The list has each outclassed faction once, in the table's order, with a blend that outclasses it.
+pub spec fn are_all_outclassed(found: [Outclassed], matchups: Matchups) -> Bool {
+  (every entry in found { outclasses(entry.blend.mix, entry.faction, matchups) })
+    and found.map(entry => Int(entry.faction))
+      == range_list(0, matchups.rates.size).filter(faction => is_outclassed(faction, matchups))
+}
+
 pub fn find_all(matchups: Matchups, equilibrium: Mix) -> List<Outclassed> {
-  claim every entry in result { outclasses(entry.blend.mix, entry.faction, matchups) }
+  require equilibrium.weights.size == matchups.size()
+  claim are_all_outclassed(result, matchups)
 
   var found = List<Outclassed>()
   for faction in 0..matchups.size() {
-    if equilibrium.plays(faction) { continue }
+    invariant found.map(entry => Int(entry.faction))
+      == range_list(0, faction).filter(each => is_outclassed(each, matchups))
+
+    // This spares the solver every faction that's worth playing.
+    if does_best_against(equilibrium, faction, matchups) { continue }
     if find_blend(matchups, faction) is some(blend) { found.push(Outclassed { faction, blend }) }
   }
 
@@ -27,10 +37,12 @@ pub fn find_all(matchups: Matchups, equilibrium: Mix) -> List<Outclassed> {
 fn find_blend(matchups: Matchups, faction: Size) -> Shares? {
   require faction < matchups.size()
   claim if result is some(blend) { outclasses(blend.mix, faction, matchups) }
+  claim if result is none { not is_outclassed(faction, matchups) }
 
-  if matchups.size() == 1 { return none }
+  // Just one of these two mixes can pass its check, and by the minimax theorem one does.
+  if does_best_against(kindest_opponents(matchups, faction), faction, matchups) { return none }
   exact = best_blend(matchups, faction)
-  if not does_better(exact, faction, matchups) { return none }
+  if not does_better(exact, faction, matchups) { panic("the solver's blend failed its check") }
 
   // This ends because the exact blend has a lead to spare, and each place cuts the error to a
   // tenth.
@@ -57,6 +69,29 @@ fn best_blend(matchups: Matchups, faction: Size) -> Mix {
   var weights = copy zero_sum.best_mixes(leads).most_even().weights
   weights.insert(faction, Integer.from_int(0))
   Mix(weights)
+}
+
+// Solves the same game for the other side: the opponents against whom the faction is least behind.
+fn kindest_opponents(matchups: Matchups, faction: Size) -> Mix {
+  leads = List.filled_by(matchups.size(), opponent => {
+    matchups.rates.map(rates => (matchups.rates[faction][opponent] - rates[opponent]).units)
+  })
+
+  zero_sum.best_mixes(leads).any_one()
+}
+
+fn does_best_against(opponents: Mix, faction: Size, matchups: Matchups) -> Bool {
+  require opponents.weights.size == matchups.size() and faction < matchups.size()
+  claim result == is_best_reply(faction, opponents, matchups)
+  claim if result { not is_outclassed(faction, matchups) }
+
+  losses = opponents.count_wins(matchups, faction)
+  for other in 0..matchups.size() {
+    if opponents.count_wins(matchups, other).compare(losses) < 0 { return false }
+  }
+
+  proof theory.best_reply_is_not_outclassed(faction, opponents, matchups)
+  true
 }
 
 fn does_better(blend: Mix, faction: Size, matchups: Matchups) -> Bool {

@@ -22,6 +22,14 @@ test "a tie against one opponent isn't enough" {
   expect find_blend(matchups_from(1, []), 0) is none
 }
 
+test "a faction that nobody plays isn't outclassed if it's the best answer to something" {
+  // The fourth loses to the cycle's equal mix, and beats the first faction most often.
+  table = cycle_and([71, 10, 10])
+  expect not does_best_against(mix_of([1, 1, 1, 0]), 3, table)
+  expect does_best_against(mix_of([1, 0, 0, 0]), 3, table)
+  expect find_blend(table, 3) is none
+}
+
 test "a narrow lead gets as many places as it needs to survive rounding" {
   rate: Rate = 49.999999999999999
   blend = find_blend(cycle_and([rate; 3]), 3) else panic("an equal blend is just ahead")

@@ -40,6 +40,17 @@ pub spec fn outclasses(blend: Mix, faction: Int, matchups: Matchups) -> Bool {
     }
 }
 
+pub spec fn is_outclassed(faction: Int, matchups: Matchups) -> Bool {
+  any blend: Mix { outclasses(blend, faction, matchups) }
+}
+
+// No faction does better than this one against that mix of opponents.
+pub spec fn is_best_reply(faction: Int, opponents: Mix, matchups: Matchups) -> Bool {
+  opponents.weights.size == matchups.rates.size and every other in 0..matchups.rates.size {
+    opponents.wins(matchups, other) >= opponents.wins(matchups, faction)
+  }
+}
+
 pub proof fn widest_plays_what_is_worth_playing(mix: Mix, matchups: Matchups) {
   require is_widest_equilibrium(mix, matchups)
   claim every faction in 0..matchups.rates.size {
@@ -61,6 +72,40 @@ pub proof fn outclassed_is_never_played(blend: Mix, faction: Int, mix: Mix, matc
   wins_at_least_half(mix, blend, matchups, size)
   blend_wins_more(blend, faction, mix, matchups, size)
   weights_add_up(mix)
+}
+
+// A blend that outclassed the faction would do better against the opponents, and so would one of
+// the factions in it.
+pub proof fn best_reply_is_not_outclassed(faction: Int, opponents: Mix, matchups: Matchups) {
+  require is_best_reply(faction, opponents, matchups)
+  claim not is_outclassed(faction, matchups)
+
+  spec size = matchups.rates.size
+  prove every blend: Mix { not outclasses(blend, faction, matchups) } by {
+    if outclasses(blend, faction, matchups) {
+      wins_add_up(opponents, blend, matchups)
+      blend_wins_more(blend, faction, opponents, matchups, size)
+      no_blend_beats_best_reply(faction, opponents, blend, matchups, size)
+      weights_add_up(opponents)
+      weights_add_up(blend)
+    }
+  }
+}
+
+proof fn no_blend_beats_best_reply(
+  faction: Int,
+  opponents: Mix,
+  blend: Mix,
+  matchups: Matchups,
+  count: Int,
+) {
+  require is_best_reply(faction, opponents, matchups) and 0 <= count <= matchups.rates.size
+  claim wins_against(opponents, blend, matchups, count)
+    >= opponents.wins(matchups, faction) * weight_of_first(blend, count)
+
+  if count > 0 {
+    no_blend_beats_best_reply(faction, opponents, blend, matchups, count - 1)
+  }
 }
 
 // Against any mix, a blend wins more than the faction that it outclasses.

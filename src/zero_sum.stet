@@ -28,6 +28,9 @@ pub fn best_mixes(payoffs: [List<Int>]) -> BestMixes {
   BestMixes { region, weights }
 }
 
+// Whichever best mix the solver came to first.
+pub fn BestMixes.any_one(self) -> Mix { Mix(@weights.map(weight => @region.scaled_sum([weight]))) }
+
 // A best mix that plays every row that any best mix plays, and that does better than its worst
 // payoff against every column where any best mix does.
 pub fn BestMixes.central(self) -> Mix {
