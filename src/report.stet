@@ -6,7 +6,7 @@ import ./matchup_file { Game }
 import ./matchups { Points, points_text }
 import ./mixes { Mix }
 import ./numerals { decimal_text, is_percentage, percent_text, percent_units }
-import ./outclassing { Outclassed }
+import ./outclassing { Outclassed, are_all_outclassed }
 import ./ranking { Candidate, Choice, Impossible, Ranking, is_ranking }
 import ./shares { Shares, mix_text, spells_mix, stands_for }
 import ./sheet
@@ -140,10 +140,7 @@ spec fn gives_verdict(text: [u8], entry: Outclassed, game: Game) -> Bool {
 }
 
 pub fn outclassed_section(game: Game, outclassed: [Outclassed]) -> Text {
-  proved require every entry in outclassed {
-    outclasses(entry.blend.mix, entry.faction, game.matchups)
-  }
-
+  proved require are_all_outclassed(outclassed, game.matchups)
   claim outclassed.is_empty() or any verdicts: List<Text> {
     result == "OUTCLASSED\n" + verdicts.join("")
       and verdicts.size == outclassed.size
@@ -181,6 +178,8 @@ fn comparison_table(game: Game, entry: Outclassed) -> Text {
   unicode.format_table(rows, [])
 }
 
+const nothing_widens = "\nNo tweak or pair widens the set of factions worth playing.\n"
+
 // `before` is the equilibrium with no tweaks. With `top`, only that many are listed.
 pub fn tweaks_section(
   game: Game,
@@ -202,11 +201,17 @@ pub fn tweaks_section(
   // However few are shown, the pairs that couldn't be ranked are named.
   claim listed.is_empty() or result.contains(not_ranked_text(game, listed, ranked.impossible))
 
-  claim if ranked.candidates.first() is some(best)
-      and best.playable > count_worth_playing(game.matchups) {
-    ends_with_mix(result, best.mix, game.names)
+  // It ends by recommending the best candidate, or else by saying truly that none would help.
+  spec playable = count_worth_playing(game.matchups)
+  claim if ranked.candidates.first() is some(best) and best.playable > playable {
+    recommends(result, best, listed, game.names)
   }
 
+  claim if not listed.is_empty() and every each in ranked.candidates { each.playable <= playable } {
+    result.ends_with(nothing_widens)
+  }
+
+  proof theory.widest_plays_what_is_worth_playing(before, game.matchups)
   if listed.is_empty() { return "TWEAKS\n\nNo tweaks are listed.\n" }
   shown = ranked.candidates.first_items(top else ranked.candidates.size)
   rows = ranking_rows(game, before, listed, shown)
@@ -221,7 +226,7 @@ pub fn tweaks_section(
   if ranked.candidates.first() is some(best) and best.playable > before.played().size {
     text += "\n" + best_mix_text(game, listed, best)
   } else {
-    text += "\nNo tweak or pair widens the set of factions worth playing.\n"
+    text += nothing_widens
   }
 
   prove appears_at(text, not_ranked, start)
@@ -243,17 +248,21 @@ fn not_ranked_text(game: Game, listed: [Tweak], impossible: [Impossible]) -> Tex
   text
 }
 
-// The text's last line is the mix, rounded.
-spec fn ends_with_mix(text: [u8], mix: Mix, names: [Text]) -> Bool {
-  any rounded: Shares {
-    stands_for(rounded, mix) and any line: Text {
-      spells_mix(line, rounded, names) and text.ends_with(":\n" + line + "\n")
+// The text's last two lines are the names of the candidate's tweaks, and its mix, rounded.
+spec fn recommends(text: [u8], best: Candidate, listed: [Tweak], names: [Text]) -> Bool {
+  any choice: Text {
+    names_choice(choice, best.choice, listed) and any rounded: Shares {
+      stands_for(rounded, best.mix) and any line: Text {
+        spells_mix(line, rounded, names)
+          and text.ends_with("With " + choice + ", experts would play:\n" + line + "\n")
+      }
     }
   }
 }
 
 fn best_mix_text(game: Game, listed: [Tweak], best: Candidate) -> Text {
-  claim ends_with_mix(result, best.mix, game.names)
+  proved require ranking.is_choice(best.choice, listed.size)
+  claim recommends(result, best, listed, game.names)
 
   mix = mix_text(game.names, shares.round_keeping_all(best.mix))
   "With {choice_text(listed, best.choice)}, experts would play:\n{mix}\n"

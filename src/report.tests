@@ -48,6 +48,10 @@ test "an outclassed faction comes with its blend, and the exact rates of both" {
     D        50%  58.75%
 
     """
+}
+
+test "says when no faction is outclassed" {
+  game = matchup_file.read(",A,B\nA,,50\nB,50,\n")
   expect outclassed_section(game, [])
     .ends_with("No faction is outclassed by a blend of the others.\n")
 }
