@@ -5,8 +5,8 @@
   small its share. A faction that only breaks even against one equilibrium doesn't count.
 - **Which mix is printed when several are equilibria?** The most even one: its smallest share is as
   large as it can be, then its next smallest, and so on.
-- **Does "every opponent" include the faction itself?** Taken as yes, so a blend has to win more than
-  50% against the faction that it outclasses. A tie against any opponent isn't "better".
+- **Is a tie against one opponent "better"?** Taken as no, so a faction that a blend equals against one
+  opponent and beats against the rest isn't called outclassed.
 - **How do two tweaks combine?** Their effects are added. The file can't say that two interact.
 
 ## Rules that must always hold

@@ -35,9 +35,11 @@ pub spec fn outclasses(blend: Mix, faction: Int, matchups: Matchups) -> Bool {
   blend.weights.size == matchups.rates.size
     and 0 <= faction < blend.weights.size
     and blend.weight(faction) == 0
-    and every opponent in 0..blend.weights.size {
-      blend.wins(matchups, opponent) > blend.total.value() * matchups.units(faction, opponent)
-    }
+    and every opponent in 0..blend.weights.size { is_ahead(blend, faction, opponent, matchups) }
+}
+
+spec fn is_ahead(blend: Mix, faction: Int, opponent: Int, matchups: Matchups) -> Bool {
+  blend.wins(matchups, opponent) > blend.total.value() * matchups.units(faction, opponent)
 }
 
 pub spec fn is_outclassed(faction: Int, matchups: Matchups) -> Bool {
@@ -108,9 +110,29 @@ proof fn no_blend_beats_best_reply(
   }
 }
 
-// Against any mix, a blend wins more than the faction that it outclasses.
+// It makes no difference whether "every opponent" includes the faction itself. A blend that's ahead
+// against all the others is ahead against its own factions, so it beats the faction too.
+pub proof fn mirror_match_never_decides(blend: Mix, faction: Int, matchups: Matchups) {
+  spec size = matchups.rates.size
+
+  require blend.weights.size == size and 0 <= faction < size and blend.weight(faction) == 0
+  require every opponent in 0..size {
+    opponent == faction or is_ahead(blend, faction, opponent, matchups)
+  }
+
+  claim outclasses(blend, faction, matchups)
+
+  wins_add_up(blend, blend, matchups)
+  blend_wins_more(blend, faction, blend, matchups, size)
+  weights_add_up(blend)
+}
+
+// A blend wins more than the faction against a mix, if it does so against each faction in that mix.
 proof fn blend_wins_more(blend: Mix, faction: Int, mix: Mix, matchups: Matchups, count: Int) {
-  require outclasses(blend, faction, matchups) and 0 <= count <= matchups.rates.size
+  require 0 <= faction < matchups.rates.size and 0 <= count <= matchups.rates.size
+  require every opponent in 0..count {
+    mix.weight(opponent) == 0 or is_ahead(blend, faction, opponent, matchups)
+  }
 
   spec weight = weight_of_first(mix, count)
   spec faction_wins = 2 * even.units * weight - wins_of_first(mix, matchups, faction, count)
