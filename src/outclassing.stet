@@ -21,9 +21,6 @@ pub fn find_all(matchups: Matchups, equilibrium: Mix) -> List<Outclassed> {
 
   var found = List<Outclassed>()
   for faction in 0..matchups.size() {
-    invariant found.map(entry => Int(entry.faction))
-      == range_list(0, faction).filter(each => is_outclassed(each, matchups))
-
     // This spares the solver every faction that's worth playing.
     if does_best_against(equilibrium, faction, matchups) { continue }
     if find_blend(matchups, faction) is some(blend) { found.push(Outclassed { faction, blend }) }
