@@ -7,6 +7,8 @@
   large as it can be, then its next smallest, and so on.
 - **Is a tie against one opponent "better"?** Taken as no, so a faction that a blend equals against one
   opponent and beats against the rest isn't called outclassed.
+- **Does a swap "widen" the set?** Taken as no: tweaks are ranked by the net count, so one that brings
+  in a neglected faction and drives out another gains 0. They could be ranked by who comes in instead.
 - **How do two tweaks combine?** Their effects are added. The file can't say that two interact.
 
 ## Rules that must always hold
@@ -16,7 +18,7 @@
    shares are rounded.
 3. The shares of every printed mix total exactly 100.
 4. A faction is called outclassed only beside a blend of others that, as printed, does better
-   against every opponent.
+   against every opponent. Every faction that has such a blend is listed.
 5. A faction is worth playing exactly when some equilibrium uses it.
 6. A tweak or a pair that leaves more factions worth playing is never ranked below one that leaves
    fewer, and none is left out without a word.
@@ -36,7 +38,6 @@
   A `*` row adds to the tweak's other rows.
 - Rates are never capped. A tweak that takes one outside 0 to 100 is refused, and a pair that does is
   listed as not ranked, even with `--top`.
-- Tweaks are ranked by the net count, so one that swaps a faction for another gains 0. Full ties keep
-  the file's order.
+- Tweaks that tie in every way keep the file's order.
 - In the ranking, a name that could be misread is in quotes: a tweak such as `"A + B"`, a faction such
   as `"Orcs, Wild"`, `"-"`, and any that begins with a quote.
