@@ -1,15 +1,7 @@
 # Notes
 
 ## Open questions about the spec
-- **What is "worth playing"?** Taken as: experts use the faction in at least one equilibrium, however
-  small its share. A faction that only breaks even against one equilibrium doesn't count.
-- **Which mix is printed when several are equilibria?** The most even one: its smallest share is as
-  large as it can be, then its next smallest, and so on.
-- **Is a tie against one opponent "better"?** Taken as no, so a faction that a blend equals against one
-  opponent and beats against the rest isn't called outclassed.
-- **Does a swap "widen" the set?** Taken as no: tweaks are ranked by the net count, so one that brings
-  in a neglected faction and drives out another gains 0. They could be ranked by who comes in instead.
-- **How do two tweaks combine?** Their effects are added. The file can't say that two interact.
+None.
 
 ## Rules that must always hold
 1. A table whose opposing win rates don't add up to exactly 100% is refused, and no other is refused
@@ -22,8 +14,21 @@
 5. A faction is worth playing exactly when some equilibrium uses it.
 6. A tweak or a pair that leaves more factions worth playing is never ranked below one that leaves
    fewer, and none is left out without a word.
+7. Every suggestion works: applied alone, it gives its faction at least the target, and with `--keep`
+   drives nobody out.
+8. No smaller allowed change of the same kind works, and `none` appears only when no allowed change of
+   that kind works.
+9. Every suggestion is ranked exactly once, and is paired like any other tweak.
 
 ## Other rules
+- A faction is worth playing however small its share. One that only breaks even against an
+  equilibrium isn't.
+- When several mixes are equilibria, the most even one is printed: its smallest share is as large as
+  it can be, then its next smallest, and so on.
+- A tie against one opponent isn't "better", so a blend that only equals a faction there doesn't
+  outclass it.
+- Tweaks are ranked by the net count, so one that brings in a faction and drives out another gains 0.
+- The effects of two tweaks are added. The file can't say that two interact.
 - Names match whatever their case, the kind or number of spaces between their words, and any invisible
   characters. Spaces around a cell are dropped. A name can't be blank or hold a control character, and
   a faction can't be called `*`.
@@ -41,3 +46,14 @@
 - Tweaks that tie in every way keep the file's order.
 - In the ranking, a name that could be misread is in quotes: a tweak such as `"A + B"`, a faction such
   as `"Orcs, Wild"`, `"-"`, and any that begins with a quote.
+- A faction is short if its unrounded share of the most even equilibrium is below the target, even if
+  it's worth playing, or its share is printed as the target.
+- A change that would take a rate outside 0 to 100 doesn't work. Between working changes of equal size,
+  the short faction's greater unrounded share wins, and then the other faction that's earlier in the
+  header.
+- Suggestions are listed after the designer's tweaks, in the order of their rows. One that changes the
+  table exactly as a tweak before it does isn't added, and its row shows the first such name.
+- If a suggestion that's added has a name that matches another tweak's, there's no report, and the
+  exit code is 1.
+- The Change column quotes names as the ranking does. So a tweak that's called `none` has no quotes,
+  and only the share beside it shows that it works.
