@@ -81,3 +81,9 @@ pub fn Mix.compare_wins(self, matchups: Matchups, opponent: Size, rate: Rate) ->
 
   @count_wins(matchups, opponent).compare(@total.mul_int(rate.units))
 }
+
+// Returns -1, 0 or 1 as the faction's share of this mix is less than its share of the other, the
+// same or greater.
+pub fn Mix.compare_share(self, other: Mix, faction: Size) -> Int {
+  @weights[faction].mul(other.total).compare(other.weights[faction].mul(@total))
+}
