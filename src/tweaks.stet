@@ -89,6 +89,17 @@ fn apply_to_row(matchups: Matchups, effects: [Effect], faction: Size) -> List<Ra
   row
 }
 
+// Whether the two lists of effects change the table in exactly the same way.
+pub fn are_alike(matchups: Matchups, effects: [Effect], others: [Effect]) -> Bool {
+  for faction in 0..matchups.size() {
+    for opponent in 0..matchups.size() {
+      if shift(effects, faction, opponent) != shift(others, faction, opponent) { return false }
+    }
+  }
+
+  true
+}
+
 // How many points the effects add to the faction's rate against the opponent, all together.
 fn shift(effects: [Effect], faction: Size, opponent: Size) -> Points {
   claim result.units == effects.sum(effect => effect.adds(faction, opponent))

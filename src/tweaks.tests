@@ -19,3 +19,13 @@ test "only the combined effect has to stay within 0 to 100" {
   expect apply(table, [down]) fails OutOfRange { faction: 1, opponent: 0, rate: 101 }
   expect apply(table, [down, up]).rates == [[50, 0], [100, 50]]
 }
+
+test "effects are alike if they lead to the same table, however they're written" {
+  table = matchups_from(3, [50, 60, 70])
+  buff = Effect { faction: 0, opponent: none, change: 2 }
+  (first, second) =
+    (Effect { faction: 0, opponent: 1, change: 2 }, Effect { faction: 2, opponent: 0, change: -2 })
+  expect are_alike(table, [buff], [first, second])
+  expect not are_alike(table, [buff], [first])
+  expect are_alike(matchups_from(2, [50]), [buff], [first])
+}
