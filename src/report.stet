@@ -2,6 +2,7 @@
 import big
 import unicode
 import ./equilibrium { Equilibrium }
+import ./goals { Goal }
 import ./matchup_file { Game }
 import ./matchups { Points, points_text }
 import ./mixes { Mix }
@@ -10,8 +11,10 @@ import ./outclassing { Outclassed, are_all_outclassed }
 import ./ranking { Candidate, Choice, Impossible, Ranking, is_ranking }
 import ./shares { Shares, mix_text, spells_mix, stands_for }
 import ./sheet
+import ./suggestions { Suggestion }
 import ./theory { count_worth_playing, is_widest_equilibrium, outclasses }
 import ./tweak_file
+import ./tweak_list
 import ./tweaks { Tweak }
 
 pub fn equilibrium_section(game: Game, found: Equilibrium) -> Text {
@@ -176,6 +179,38 @@ fn comparison_table(game: Game, entry: Outclassed) -> Text {
   }
 
   unicode.format_table(rows, [])
+}
+
+// `listed` has the designer's tweaks and the suggestions, and gives each change its name.
+pub fn suggestions_section(
+  game: Game,
+  goal: Goal,
+  suggested: [Suggestion],
+  listed: [Tweak],
+) -> Text {
+  if suggested.is_empty() {
+    return "SUGGESTIONS\n\nEvery faction has at least {points_text(goal.share)}%.\n"
+  }
+
+  var rows: List<List<Text>> = [["Faction", "Kind", "Change", "Share"]]
+  for suggestion in suggested { rows.push(suggestion_row(game, suggestion, listed)) }
+  table = unicode.format_table(rows, [:left, :left, :left, :right])
+  "SUGGESTIONS\n\n" + goal_text(goal) + "\n" + table
+}
+
+fn goal_text(goal: Goal) -> Text {
+  keeping = if goal.must_keep { " and drive nobody out" } else { "" }
+  "The smallest changes that give a faction at least {points_text(goal.share)}%{keeping}, "
+    + "in steps of {points_text(goal.step)} up to {points_text(goal.limit)}:\n"
+}
+
+fn suggestion_row(game: Game, suggestion: Suggestion, listed: [Tweak]) -> List<Text> {
+  (faction, kind) = (game.names[suggestion.faction], suggestion.kind.name)
+  fix = suggestion.fix else return [faction, kind, "none", "-"]
+  at = tweak_list.find_alike(game.matchups, listed, fix.effect)
+    else panic("every suggestion is listed")
+  share = shares.round_keeping_all(fix.mix).share_text(suggestion.faction)
+  [faction, kind, choice_text(listed, [at]), share]
 }
 
 const nothing_widens = "\nNo tweak or pair widens the set of factions worth playing.\n"

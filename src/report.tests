@@ -56,6 +56,44 @@ test "says when no faction is outclassed" {
     .ends_with("No faction is outclassed by a blend of the others.\n")
 }
 
+fn suggestions_of(table: Str, goal: Goal) -> Text {
+  game = matchup_file.read(table) catch e { panic("{e}") }
+  suggested = suggestions.find_all(game.matchups, equilibrium.solve(game.matchups).mix, goal)
+  listed = tweak_list.with_suggestions(game, [], suggested) catch e { panic("{e}") }
+  suggestions_section(game, goal, suggested, listed)
+}
+
+test "a suggestion's row has the first name for its change, quoted as in the ranking" {
+  expect suggestions_of(",A,B + C\nA,,52\nB + C,48,\n", Goal { share: 12.5, must_keep: true })
+    == """
+      SUGGESTIONS
+
+      The smallest changes that give a faction at least 12.5% and drive nobody out, in steps of 0.5 up to 10:
+
+      Faction  Kind     Change      Share
+      B + C    buff     "B + C +2"  50.0%
+      B + C    nerf     "B + C +2"  50.0%
+      B + C    matchup  "B + C +2"  50.0%
+
+      """
+}
+
+test "a suggestion's share has as many places as the changed table's report would give it" {
+  // After the nerf, the shares are 2, 4,000 and 4,000 of 8,002.
+  table = ",A,B,C\nA,,90,9\nB,10,,49.02\nC,91,50.98,\n"
+  expect suggestions_of(table, Goal { share: 0.02, limit: 1 }).lines()[4..8] == [
+    "Faction  Kind     Change      Share",
+    "A        buff     none            -",
+    "A        nerf     C -1        0.02%",
+    "A        matchup  none            -",
+  ]
+}
+
+test "says when nobody is short" {
+  expect suggestions_of(",A,B\nA,,50\nB,50,\n", Goal { share: 50 })
+    == "SUGGESTIONS\n\nEvery faction has at least 50%.\n"
+}
+
 fn tweaks_of(rows: Str, top: Int? = none) -> Text {
   game = matchup_file.read(",A,B\nA,,50\nB,50,\n") catch e { panic("{e}") }
   listed = tweak_file.read("tweak,faction,opponent,change\n{rows}", game) catch e { panic("{e}") }
