@@ -1,30 +1,83 @@
-// balance MATCHUPS [TWEAKS] [--top N]
+// balance MATCHUPS [TWEAKS] [--top N] [--suggest [--share P] [--step S] [--limit L] [--keep]]
 //
 // Reads the files and prints the report. No other module reaches the outside world.
 import cli
 import io
 import system
+import unicode
 import ./equilibrium
+import ./goals { Amount, Goal }
 import ./matchup_file
+import ./matchups { points_text }
 import ./outclassing
 import ./ranking
 import ./report
 import ./sheet { Refusal }
+import ./suggestions
 import ./tweak_file
+import ./tweak_list { NameTaken }
 import ./tweaks { Tweak }
 
 type RowCount = Int where it >= 1
+
+const max_sizes = 200
+
+// An option's number, which is written as in the tables.
+type Number { amount: Amount }
+
+Number is Shown {
+  fn text(self) -> Text { points_text(@amount) }
+}
+
+Number is FromText {
+  misfit = "must be above 0 and at most 100, with at most 15 decimal places"
+
+  fn read(text: Str) -> Number? {
+    Number { amount: try Amount.of(try sheet.read_points(unicode.trim(text))) }
+  }
+}
 
 // Finds the mix of factions that expert players would choose, and ranks tweaks that widen it.
 data Options {
   matchups: cli.File,  // a CSV table of how often each row's faction beats each column's
   tweaks: cli.File?,   // a CSV list with the columns tweak, faction, opponent and change
   top: RowCount?,      // list only the best N tweaks and pairs
-} where top is none or tweaks is not none, "--top needs a file of tweaks"
+  suggest: Bool,       // find and rank the smallest changes that give each faction a share
+  share: Number?,      // the share to aim for, in percent (default 5)
+  step: Number?,       // try changes of S, 2S, 3S and so on, in points (default 0.5)
+  limit: Number?,      // try no change above L points (default 10)
+  keep: Bool,          // suggest only changes that drive nobody out
+}
+  where top is none or tweaks is not none or suggest, "--top needs a file of tweaks or --suggest",
+    suggest or (share is none and step is none and limit is none and not keep),
+    "--share, --step, --limit and --keep need --suggest",
+    1 <= goal_of(share, step, limit, keep).size_count() <= max_sizes,
+    "--step and --limit must allow from 1 to 200 sizes"
 
-Options is cli.Cli { matchups as "MATCHUPS", tweaks as "TWEAKS", top as "--top N" }
+Options is cli.Cli {
+  matchups as "MATCHUPS",
+  tweaks as "TWEAKS",
+  top as "--top N",
+  share as "--share P",
+  step as "--step S",
+  limit as "--limit L"
+}
 
-type Failure = refused(file: Text, Refusal) | unreadable(io.Error) | output_lost(io.Error)
+fn goal_of(share: Number?, step: Number?, limit: Number?, must_keep: Bool) -> Goal {
+  usual = Goal {}
+  Goal {
+    share: share?.amount else usual.share,
+    step: step?.amount else usual.step,
+    limit: limit?.amount else usual.limit,
+    must_keep,
+  }
+}
+
+type Failure =
+  | refused(file: Text, Refusal)
+  | name_taken(NameTaken)
+  | unreadable(io.Error)
+  | output_lost(io.Error)
 
 fn load<T: Owned>(file: cli.File, parse: fn(Str) -> T fails Refusal) -> T {
   text = io.read_text(file.path()) catch e { fail Failure.unreadable(e) }
@@ -47,16 +100,23 @@ fn run(options: Options) {
   claim before report.tweaks_section(about, _, proposed, _, top) {
     last matchup_file.read returned parsed
       and parsed == about
-      and last tweak_file.read returned all
-      and all == proposed
       and top == options.top
+      and if options.suggest {
+        last tweak_list.with_suggestions returned all and all == proposed
+      } else {
+        last tweak_file.read returned all and all == proposed
+      }
   }
 
   // They're printed as they are, and none is left out.
   claim if succeeds {
     last report.equilibrium_section returned first
       and last report.outclassed_section returned second
-      and if options.tweaks is none {
+      and if options.suggest {
+        last report.suggestions_section returned third
+          and last report.tweaks_section returned fourth
+          and io.printed() == first + "\n" + second + "\n" + third + "\n" + fourth
+      } else if options.tweaks is none {
         io.printed() == first + "\n" + second
       } else {
         last report.tweaks_section returned third
@@ -65,11 +125,8 @@ fn run(options: Options) {
   }
 
   game = load(options.matchups, text => matchup_file.read(text))
-  listed: List<Tweak>? = if options.tweaks is some(file) {
-    load(file, text => tweak_file.read(text, game))
-  } else {
-    none
-  }
+  var listed = List<Tweak>()
+  if options.tweaks is some(file) { listed = load(file, text => tweak_file.read(text, game)) }
 
   found = equilibrium.solve(game.matchups)
   var sections: List<Text> = [
@@ -77,9 +134,19 @@ fn run(options: Options) {
     report.outclassed_section(game, outclassing.find_all(game.matchups, found.mix)),
   ]
 
-  if listed is some(proposed) {
-    ranked = ranking.rank(game.matchups, proposed)
-    sections.push(report.tweaks_section(game, found.mix, proposed, ranked, options.top))
+  if options.suggest {
+    goal = goal_of(options.share, options.step, options.limit, options.keep)
+    suggested = suggestions.find_all(game.matchups, found.mix, goal)
+    listed = tweak_list.with_suggestions(game, listed, suggested) catch e {
+      fail Failure.name_taken(e)
+    }
+
+    sections.push(report.suggestions_section(game, goal, suggested, listed))
+  }
+
+  if options.suggest or options.tweaks is not none {
+    ranked = ranking.rank(game.matchups, listed)
+    sections.push(report.tweaks_section(game, found.mix, listed, ranked, options.top))
   }
 
   io.with_stdout(print => print(sections.join("\n"))) catch e { fail Failure.output_lost(e) }
@@ -94,6 +161,10 @@ fn report_failure(failure: Failure) -> u8 {
       }
 
       1
+    }
+    :name_taken(taken) => {
+      problem = "the suggestion {taken.name} has the same name as a different tweak"
+      io.report(1, "balance: {system.unquoted_line(problem)}")
     }
     :unreadable(e) => io.report(2, "balance: {e}")
     :output_lost(e) => io.report(3, "balance: the report is incomplete: {e}")

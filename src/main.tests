@@ -75,3 +75,62 @@ test "a reader that goes away, as head does, ends the tool with 141" with scenar
     expect process.wait_for_exit(1m) == 141
   })
 }
+
+// Runs the tool on two factions, of which the second is 5 points behind.
+fn run_on_pair(options: Str) -> CommandResult {
+  write_file("pair.csv", ",A,B\nA,,55\nB,45,\n")
+  run_command("pair.csv {options}")
+}
+
+test "the search's options need --suggest, even at their defaults" with scenarios {
+  with_tool(() => {
+    for options in ["--share 5", "--step 0.5", "--limit 10", "--keep"] {
+      result = run_on_pair(options)
+      expect result.exit_code == 2 and result.stdout == ""
+      expect result.stderr.contains("need --suggest")
+    }
+  })
+}
+
+test "a number that's out of range, or too few or too many sizes, exits with 2" with scenarios {
+  with_tool(() => {
+    numbers = ["0", "-1", "100.000000000000001", "5.0000000000000001", "1e9", "five", "''"]
+    wrong = ["--share", "--step", "--limit"].flat_map(name => numbers.map(each => "{name} {each}"))
+    for options in wrong + ["--step 10.5", "--limit 0.4", "--step 0.1 --limit 20.1", "--top 0"] {
+      result = run_on_pair("--suggest {options}")
+      expect result.exit_code == 2 and result.stdout == ""
+    }
+  })
+}
+
+test "the numbers are written as in the tables, and may allow 1 size or 200" with scenarios {
+  with_tool(() => {
+    for (options, wording) in [
+      ("--share 1e2 --step +10.0", "100%, in steps of 10 up to 10:"),
+      ("--share ' 2.50 % ' --limit 100%", "2.5%, in steps of 0.5 up to 100:"),
+      ("--step 5e-2 --limit 10.04", "5%, in steps of 0.05 up to 10.04:"),
+    ] {
+      expect run_on_pair("--suggest {options}").stdout.contains("at least {wording}\n")
+    }
+  })
+}
+
+test "a suggestion that's named like a different tweak is refused, with no report" with scenarios {
+  with_tool(() => {
+    write_file(
+      "matchups.csv",
+      """
+        Faction,Knights,Raiders,Mages,Swarm
+        Knights,50,60,42,56
+        Raiders,40,50,62,51
+        Mages,58,38,50,46
+        Swarm,44,49,54,50
+        """,
+    )
+    write_file("tweaks.csv", "tweak,faction,opponent,change\nSwarm +1.5,Swarm,Mages,1.5\n")
+    expect run_command("matchups.csv tweaks.csv --suggest") == CommandResult {
+      exit_code: 1,
+      stderr: "balance: the suggestion Swarm +1.5 has the same name as a different tweak\n",
+    }
+  })
+}
