@@ -115,22 +115,240 @@ test "the numbers are written as in the tables, and may allow 1 size or 200" wit
   })
 }
 
+const four_factions = """
+  Faction,Knights,Raiders,Mages,Swarm
+  Knights,50,60,42,56
+  Raiders,40,50,62,51
+  Mages,58,38,50,46
+  Swarm,44,49,54,50
+  """
+
 test "a suggestion that's named like a different tweak is refused, with no report" with scenarios {
   with_tool(() => {
-    write_file(
-      "matchups.csv",
-      """
-        Faction,Knights,Raiders,Mages,Swarm
-        Knights,50,60,42,56
-        Raiders,40,50,62,51
-        Mages,58,38,50,46
-        Swarm,44,49,54,50
-        """,
-    )
+    write_file("matchups.csv", four_factions)
     write_file("tweaks.csv", "tweak,faction,opponent,change\nSwarm +1.5,Swarm,Mages,1.5\n")
     expect run_command("matchups.csv tweaks.csv --suggest") == CommandResult {
       exit_code: 1,
       stderr: "balance: the suggestion Swarm +1.5 has the same name as a different tweak\n",
     }
+  })
+}
+
+// Checks that the report is the one without --suggest, and then these sections.
+fn expect_suggested(table: [u8], arguments: Str, sections: Str) {
+  write_file("matchups.csv", table)
+  plain = run_command("matchups.csv").stdout
+  expect run_command("matchups.csv {arguments}")
+    == CommandResult { exit_code: 0, stdout: plain + "\n" + sections }
+}
+
+test "suggests a change of each kind, and ranks them alone and in pairs" with scenarios {
+  with_tool(() => {
+    sections = """
+      SUGGESTIONS
+
+      The smallest changes that give a faction at least 5%, in steps of 0.5 up to 10:
+
+      Faction  Kind     Change                 Share
+      Swarm    buff     Swarm +1.5             44.4%
+      Swarm    nerf     Raiders -2.5           44.5%
+      Swarm    matchup  Swarm +3.5 vs Knights  55.2%
+
+      TWEAKS
+
+      Rank  Tweaks                                Worth playing  Points moved  Comes in  Drops out
+         1  Swarm +3.5 vs Knights                        3 (+0)           3.5  Swarm     Raiders
+         2  Swarm +1.5                                   3 (+0)           4.5  Swarm     Raiders
+         3  Raiders -2.5                                 3 (+0)           7.5  Swarm     Raiders
+         4  Swarm +1.5 + Swarm +3.5 vs Knights           3 (+0)             8  Swarm     Raiders
+         5  Raiders -2.5 + Swarm +3.5 vs Knights         3 (+0)            11  Swarm     Raiders
+         6  Swarm +1.5 + Raiders -2.5                    3 (+0)            12  Swarm     Raiders
+
+      No tweak or pair widens the set of factions worth playing.
+
+      """
+    expect_suggested(four_factions, "--suggest", sections)
+  })
+}
+
+test "suggestions are paired with the designer's tweaks, and one of those can stand for one"
+    with scenarios {
+  with_tool(() => {
+    tweaks = """
+      tweak,faction,opponent,change
+      Faster hatching,Swarm,*,2
+      Costlier horses,Knights,*,-4
+      """
+    write_file("tweaks.csv", tweaks)
+    sections = """
+      SUGGESTIONS
+
+      The smallest changes that give a faction at least 5%, in steps of 1 up to 10:
+
+      Faction  Kind     Change               Share
+      Swarm    buff     Faster hatching      44.5%
+      Swarm    nerf     Raiders -3           44.5%
+      Swarm    matchup  Swarm +4 vs Knights  57.1%
+      Traders  buff     Traders +5           57.2%
+      Traders  nerf     none                     -
+      Traders  matchup  none                     -
+      Golems   buff     Golems +6            42.9%
+      Golems   nerf     Knights -6           42.9%
+      Golems   matchup  none                     -
+
+      TWEAKS
+
+      Rank  Tweaks                                 Worth playing  Points moved  Comes in       Drops out
+         1  Costlier horses + Swarm +4 vs Knights         5 (+2)            24  Swarm, Golems  -
+         2  Swarm +4 vs Knights                           3 (+0)             4  Swarm          Raiders
+         3  Faster hatching                               3 (+0)            10  Swarm          Raiders
+         4  Raiders -3                                    3 (+0)            15  Swarm          Raiders
+
+      These are the first 4 of 28.
+
+      With Costlier horses + Swarm +4 vs Knights, experts would play:
+      14.1% Knights + 25.8% Raiders + 9.6% Mages + 30.3% Swarm + 20.2% Golems
+
+      """
+    expect_suggested(example_matchups, "tweaks.csv --suggest --step 1 --top 4", sections)
+  })
+}
+
+test "with --keep, and with --top but no tweaks" with scenarios {
+  with_tool(() => {
+    table = """
+      Faction,Knights,Raiders,Mages,Swarm,Traders
+      Knights,50,52,53,41,48
+      Raiders,48,50,56,55,52
+      Mages,47,44,50,49,55
+      Swarm,59,45,51,50,51
+      Traders,52,48,45,49,50
+      """
+    sections = """
+      SUGGESTIONS
+
+      The smallest changes that give a faction at least 5% and drive nobody out, in steps of 1 up to 6:
+
+      Faction  Kind     Change                 Share
+      Mages    buff     none                       -
+      Mages    nerf     Raiders -3              6.5%
+      Mages    matchup  none                       -
+      Traders  buff     none                       -
+      Traders  nerf     Raiders -2             39.5%
+      Traders  matchup  Traders +2 vs Knights   8.3%
+
+      TWEAKS
+
+      Rank  Tweaks                              Worth playing  Points moved  Comes in        Drops out
+         1  Raiders -2                                 5 (+2)             8  Mages, Traders  -
+         2  Raiders -3                                 5 (+2)            12  Mages, Traders  -
+         3  Raiders -2 + Traders +2 vs Knights         5 (+2)            10  Mages, Traders  -
+
+      These are the first 3 of 6.
+
+      With Raiders -2, experts would play:
+      8.9% Knights + 40.3% Raiders + 1.6% Mages + 9.7% Swarm + 39.5% Traders
+
+      """
+    expect_suggested(table, "--suggest --keep --step 1 --limit 6 --top 3", sections)
+  })
+}
+
+test "a faction that's worth playing is short if it's below the target" with scenarios {
+  with_tool(() => {
+    table = "Faction,Elves,Orcs,Dwarves\nElves,50,70,30\nOrcs,30,50,51\nDwarves,70,49,50"
+    sections = """
+      SUGGESTIONS
+
+      The smallest changes that give a faction at least 5%, in steps of 0.5 up to 3.2:
+
+      Faction  Kind     Change        Share
+      Elves    buff     none              -
+      Elves    nerf     Dwarves -1.5   6.1%
+      Elves    matchup  none              -
+
+      TWEAKS
+
+      Rank  Tweaks        Worth playing  Points moved  Comes in  Drops out
+         1  Dwarves -1.5         3 (+0)             3  -         -
+
+      No tweak or pair widens the set of factions worth playing.
+
+      """
+    expect_suggested(table, "--suggest --limit 3.2", sections)
+  })
+}
+
+test "suggestions that change the table alike are ranked once" with scenarios {
+  with_tool(() => {
+    table = "Faction,Elves,Orcs\nElves,50,55\nOrcs,45,50"
+    sections = """
+      SUGGESTIONS
+
+      The smallest changes that give a faction at least 50%, in steps of 0.5 up to 10:
+
+      Faction  Kind     Change   Share
+      Orcs     buff     Orcs +5  50.0%
+      Orcs     nerf     Orcs +5  50.0%
+      Orcs     matchup  Orcs +5  50.0%
+
+      TWEAKS
+
+      Rank  Tweaks   Worth playing  Points moved  Comes in  Drops out
+         1  Orcs +5         2 (+1)             5  Orcs      -
+
+      With Orcs +5, experts would play:
+      50.0% Elves + 50.0% Orcs
+
+      """
+    expect_suggested(table, "--suggest --share 50.0%", sections)
+  })
+}
+
+test "a change that takes a rate past 100% isn't suggested" with scenarios {
+  with_tool(() => {
+    table = "Faction,Elves,Orcs,Goblins\nElves,50,56,96\nOrcs,44,50,98\nGoblins,4,2,50"
+    sections = """
+      SUGGESTIONS
+
+      The smallest changes that give a faction at least 5%, in steps of 2 up to 8:
+
+      Faction  Kind     Change            Share
+      Orcs     buff     none                  -
+      Orcs     nerf     Elves -6          50.0%
+      Orcs     matchup  Orcs +6 vs Elves  50.0%
+      Goblins  buff     none                  -
+      Goblins  nerf     none                  -
+      Goblins  matchup  none                  -
+
+      TWEAKS
+
+      Rank  Tweaks                       Worth playing  Points moved  Comes in  Drops out
+         1  Orcs +6 vs Elves                    2 (+1)             6  Orcs      -
+         2  Elves -6                            2 (+1)            12  Orcs      -
+         3  Elves -6 + Orcs +6 vs Elves         1 (+0)            18  Orcs      Elves
+
+      With Orcs +6 vs Elves, experts would play:
+      50.0% Elves + 50.0% Orcs
+
+      """
+    expect_suggested(table, "--suggest --step 2 --limit 8", sections)
+  })
+}
+
+test "when nobody is short, there's nothing to rank" with scenarios {
+  with_tool(() => {
+    table = "Faction,Elves,Orcs,Dwarves\nElves,50,60,40\nOrcs,40,50,60\nDwarves,60,40,50"
+    sections = """
+      SUGGESTIONS
+
+      Every faction has at least 5%.
+
+      TWEAKS
+
+      No tweaks are listed.
+
+      """
+    expect_suggested(table, "--suggest", sections)
   })
 }
