@@ -21,6 +21,12 @@ pub fn solve(matchups: Matchups) -> Equilibrium {
   Equilibrium { mix, is_unique: best.is_unique() }
 }
 
+// The witness is an equilibrium that beats the faction, so no equilibrium plays that faction. It's
+// much quicker to check this than to solve the table.
+pub fn shuts_out(witness: Mix, faction: Size, matchups: Matchups) -> Bool {
+  witness.compare_wins(matchups, faction, even) > 0 and is_unbeaten(witness, matchups)
+}
+
 fn is_unbeaten(mix: Mix, matchups: Matchups) -> Bool {
   claim result == is_equilibrium(mix, matchups)
 

@@ -31,6 +31,12 @@ test "the checks reject a mix that can be beaten, and one that leaves out too mu
   expect not beats_all_left_out(mix_of([1, 1]), mix_of([1, 0]), matchups_from(2, [50]))
 }
 
+test "a mix shuts a faction out only if it's an equilibrium, and does more than tie with it" {
+  expect shuts_out(mix_of([1, 0]), 1, matchups_from(2, [51]))
+  expect not shuts_out(mix_of([1, 0]), 1, matchups_from(2, [50]))
+  expect not shuts_out(mix_of([1, 0, 0]), 1, matchups_from(3, [60, 40, 60]))
+}
+
 test "any table has an answer that passes the checks" (size: FactionCount, rates: [Rate; 21]) {
   _ = solve(matchups_from(size, rates))
 }

@@ -73,6 +73,9 @@ fn find_best(
 // Returns the equilibrium after the effect, or none if the effect doesn't work.
 fn try_effect(matchups: Matchups, before: Mix, goal: Goal, faction: Size, effect: Effect) -> Mix? {
   tweaked = tweaks.apply(matchups, [effect]) catch tweaks.OutOfRange(_) { return none }
+
+  // Most changes leave the old equilibrium standing, and the faction still losing to it.
+  if equilibrium.shuts_out(before, faction, tweaked) { return none }
   after = equilibrium.solve(tweaked).mix
   if goal.is_met(faction, before, after) { after } else { none }
 }
