@@ -36,7 +36,7 @@ def tweaked(rates, effects):
     return after
 
 
-def run(rates, tweaks):
+def run(rates, tweaks, options=()):
     """The table's rows are shuffled, and the tweaks' second rows come after all their first."""
     size = len(rates)
     with open("matchups.csv", "w") as file:
@@ -50,7 +50,7 @@ def run(rates, tweaks):
                 for faction, opponent, change in effects[row : row + 1]:
                     against = "*" if opponent == "*" else f"F{opponent}"
                     print(f"T{tweak},F{faction},{against},{change}", file=file)
-    command = [os.environ["PROGRAM"], "matchups.csv", "tweaks.csv"]
+    command = [os.environ["PROGRAM"], "matchups.csv", "tweaks.csv", *options]
     return subprocess.run(command, capture_output=True, text=True, timeout=300)
 
 
@@ -141,6 +141,55 @@ def check(rates, tweak_count):
     return check_outclassed(outclassed, rates)
 
 
+def shares_in(text):
+    return {int(faction): share for faction, share in re.findall(r"^F(\d+) +([\d.]+)%", text, re.M)}
+
+
+def printed_shares(rates):
+    return shares_in(run(rates, tweaks=[]).stdout.split("\nOUTCLASSED\n")[0])
+
+
+def read_change(name):
+    faction, change, opponent = re.fullmatch(r"F(\d+) ([-+][\d.]+)(?: vs F(\d+))?", name).groups()
+    return [(int(faction), int(opponent) if opponent else "*", Decimal(change))]
+
+
+def check_suggestions(rates, *options):
+    """Follows each suggestion as a designer would, by editing the table and running again. Returns
+    how many there are. The target is 5%."""
+    result = run(rates, [], ["--suggest", *options])
+    assert result.returncode == 0, result.stderr
+    _, section, ranking = re.split(r"\n(?:SUGGESTIONS|TWEAKS)\n", result.stdout)
+    rows = [re.split(r"  +", row) for row in re.findall(r"^F\d.*", section, re.M)]
+
+    before = printed_shares(rates)
+    short = sorted({int(row[0][1:]) for row in rows})
+    kinds = ["buff", "nerf", "matchup"]
+    assert [row[:2] for row in rows] == [[f"F{faction}", kind] for faction in short for kind in kinds]
+    for faction, share in before.items():
+        assert Decimal(share) <= 5 if faction in short else Decimal(share) >= 5
+
+    names = []
+    for faction, _, name, share in rows:
+        if name == "none":
+            assert share == "-"
+            continue
+        after = printed_shares(tweaked(rates, read_change(name)))
+        assert share == after[int(faction[1:])] + "%" and Decimal(share[:-1]) >= 5
+        if "--keep" in options:
+            assert all(Decimal(after[each]) > 0 for each in before if Decimal(before[each]) > 0)
+        if name not in names:
+            names.append(name)
+
+    # They're ranked just as they would be if the designer had listed them.
+    by_hand = run(rates, [read_change(name) for name in names]).stdout.split("\nTWEAKS\n")[1]
+    renamed = re.sub(r"T(\d+)", lambda match: names[int(match[1])], by_hand)
+    assert [line.split() for line in ranking.splitlines()] == [
+        line.split() for line in renamed.splitlines()
+    ]
+    return len(names)
+
+
 def with_tiers(a, b):
     return Decimal(rng.randint(450, 550) - 5 * (a - b)) / 10
 
@@ -164,6 +213,14 @@ check(make_table(30, with_every_digit), tweak_count=0)
 for _ in range(100):
     check(make_table(rng.randint(1, 10), with_ties), tweak_count=3)
     check(make_table(rng.randint(1, 10), with_extremes), tweak_count=0)
+
+assert check_suggestions(make_table(20, with_tiers)) > 0
+assert check_suggestions(make_table(20, with_ties), "--keep") > 0
+assert check_suggestions(make_table(20, with_every_digit)) > 0
+assert check_suggestions(make_table(10, with_tiers), "--keep", "--limit", "100") > 0
+for _ in range(20):
+    check_suggestions(make_table(rng.randint(1, 6), with_ties))
+    check_suggestions(make_table(rng.randint(1, 6), with_extremes), "--step", "25", "--limit", "100")
 
 uneven = make_table(30, with_tiers)
 uneven[29][28] += Decimal("1e-15")
