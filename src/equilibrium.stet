@@ -2,7 +2,7 @@
 // them, and they're checked here before anything relies on them.
 import ./matchups { Matchups, even }
 import ./mixes { Mix }
-import ./theory { is_equilibrium, is_widest_equilibrium }
+import ./theory { is_equilibrium, is_widest_equilibrium, is_worth_playing }
 import ./zero_sum
 
 pub data Equilibrium { mix: Mix, is_unique: Bool }
@@ -24,7 +24,14 @@ pub fn solve(matchups: Matchups) -> Equilibrium {
 // The witness is an equilibrium that beats the faction, so no equilibrium plays that faction. It's
 // much quicker to check this than to solve the table.
 pub fn shuts_out(witness: Mix, faction: Size, matchups: Matchups) -> Bool {
-  witness.compare_wins(matchups, faction, even) > 0 and is_unbeaten(witness, matchups)
+  claim if result { not is_worth_playing(faction, matchups) }
+
+  if witness.compare_wins(matchups, faction, even) <= 0 or not is_unbeaten(witness, matchups) {
+    return false
+  }
+
+  proof theory.beaten_is_not_worth_playing(witness, faction, matchups)
+  true
 }
 
 fn is_unbeaten(mix: Mix, matchups: Matchups) -> Bool {

@@ -1,6 +1,7 @@
 // What a suggested change has to achieve, and the sizes that it may have.
-import ./matchups { Points }
+import ./matchups { Matchups, Points }
 import ./mixes { Mix }
+import ./theory { is_worth_playing }
 
 pub type Amount = Points where 0 < it <= 100
 
@@ -8,21 +9,62 @@ pub type Amount = Points where 0 < it <= 100
 // multiple of `step` up to `limit`. With `must_keep`, nobody may be driven out.
 pub data Goal { share: Amount = 5, step: Amount = 0.5, limit: Amount = 10, must_keep: Bool = false }
 
+pub spec fn Goal.allows(self, units: Int) -> Bool {
+  0 < units <= @limit.units and units % @step.units == 0
+}
+
+// The faction's exact share is at least the target. A percent is 10^15 of an Amount's units.
+pub spec fn Goal.is_reached(self, faction: Int, mix: Mix) -> Bool {
+  100 * mix.weight(faction) * 1_000_000_000_000_000 >= @share.units * mix.total.value()
+}
+
+// Every faction that was worth playing still is.
+pub spec fn drives_nobody_out(before: Matchups, after: Matchups) -> Bool {
+  every faction in 0..before.rates.size {
+    not is_worth_playing(faction, before) or is_worth_playing(faction, after)
+  }
+}
+
 pub fn Goal.size_count(self) -> Size { @limit.units / @step.units }
 
 // The allowed sizes, from the smallest.
 pub fn Goal.sizes(self) -> List<Amount> {
-  List<Amount>.filled_by(@size_count(), at => @step * (at + 1))
+  claim every size in result { @allows(size.units) }
+  claim every size: Amount {
+    if @allows(size.units) { result.has(size) }
+  }
+
+  claim every a, earlier in result {
+    every b, later in result { a >= b or earlier < later }
+  }
+
+  sizes = List<Amount>.filled_by(@size_count(), at => @step * (at + 1))
+  prove every size: Amount {
+    if @allows(size.units) {
+      1 <= size.units / @step.units <= sizes.size and sizes[size.units / @step.units - 1] == size
+    }
+  }
+
+  sizes
 }
 
 // The faction's unrounded share is below the target.
 pub fn Goal.is_short(self, faction: Size, mix: Mix) -> Bool {
+  claim result == not @is_reached(faction, mix)
+
   whole: Points = 100
   mix.weights[faction].mul_int(whole.units).compare(mix.total.mul_int(@share.units)) < 0
 }
 
 // Whether a change meets the goal for the faction, given the equilibria before and after it.
 pub fn Goal.is_met(self, faction: Size, before: Mix, after: Mix) -> Bool {
+  require before.weights.size == after.weights.size
+  claim result
+    == (@is_reached(faction, after)
+      and (not @must_keep or every each in 0..before.weights.size {
+        before.weight(each) == 0 or after.weight(each) > 0
+      }))
+
   if @is_short(faction, after) { return false }
   not @must_keep or before.played().all(played => after.plays(played))
 }

@@ -109,19 +109,23 @@ fn run(options: Options) {
   }
 
   // They're printed as they are, and none is left out.
-  claim if succeeds {
+  claim if succeeds and not options.suggest {
     last report.equilibrium_section returned first
       and last report.outclassed_section returned second
-      and if options.suggest {
-        last report.suggestions_section returned third
-          and last report.tweaks_section returned fourth
-          and io.printed() == first + "\n" + second + "\n" + third + "\n" + fourth
-      } else if options.tweaks is none {
+      and if options.tweaks is none {
         io.printed() == first + "\n" + second
       } else {
         last report.tweaks_section returned third
           and io.printed() == first + "\n" + second + "\n" + third
       }
+  }
+
+  claim if succeeds and options.suggest {
+    last report.equilibrium_section returned first
+      and last report.outclassed_section returned second
+      and last report.suggestions_section returned third
+      and last report.tweaks_section returned fourth
+      and io.printed() == first + "\n" + second + "\n" + third + "\n" + fourth
   }
 
   game = load(options.matchups, text => matchup_file.read(text))

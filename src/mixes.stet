@@ -82,8 +82,26 @@ pub fn Mix.compare_wins(self, matchups: Matchups, opponent: Size, rate: Rate) ->
   @count_wins(matchups, opponent).compare(@total.mul_int(rate.units))
 }
 
+// How far the faction's share of this mix is above its share of the other, times both totals.
+pub spec fn Mix.share_lead(self, other: Mix, faction: Int) -> Int {
+  @weight(faction) * other.total.value() - other.weight(faction) * @total.value()
+}
+
 // Returns -1, 0 or 1 as the faction's share of this mix is less than its share of the other, the
 // same or greater.
 pub fn Mix.compare_share(self, other: Mix, faction: Size) -> Int {
+  claim result == @share_lead(other, faction).sign()
+
   @weights[faction].mul(other.total).compare(other.weights[faction].mul(@total))
+}
+
+// A share that's greater than a second is greater than any that the second is at least.
+pub proof fn share_lead_carries_over(first: Mix, second: Mix, third: Mix, faction: Int) {
+  claim if first.share_lead(second, faction) > 0 and second.share_lead(third, faction) >= 0 {
+    first.share_lead(third, faction) > 0
+  }
+
+  prove first.share_lead(third, faction) * second.total.value()
+    == first.share_lead(second, faction) * third.total.value()
+      + second.share_lead(third, faction) * first.total.value()
 }

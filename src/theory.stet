@@ -166,6 +166,18 @@ pub proof fn is_widest_by_witness(witness: Mix, mix: Mix, matchups: Matchups) {
   }
 }
 
+pub proof fn beaten_is_not_worth_playing(witness: Mix, faction: Int, matchups: Matchups) {
+  require is_equilibrium(witness, matchups)
+  require witness.wins(matchups, faction) > witness.total.value() * even.units
+  claim not is_worth_playing(faction, matchups)
+
+  prove every other: Mix {
+    if is_equilibrium(other, matchups) { other.weight(faction) == 0 }
+  } by {
+    equilibria_tie(witness, other, matchups)
+  }
+}
+
 // Each of two equilibria wins at least half of their games, so neither can win more.
 proof fn equilibria_tie(mix: Mix, other: Mix, matchups: Matchups) {
   require is_equilibrium(mix, matchups) and is_equilibrium(other, matchups)
