@@ -97,6 +97,34 @@ fn run(options: Options) {
     last matchup_file.read returned parsed and parsed == about
   }
 
+  claim before suggestions.find_all(table, mix, goal) {
+    last matchup_file.read returned parsed
+      and parsed.matchups == table
+      and equilibrium.solve(table).mix == mix
+      and goal == goal_of(options.share, options.step, options.limit, options.keep)
+  }
+
+  claim before tweak_list.with_suggestions(about, own, added) {
+    last matchup_file.read returned parsed
+      and parsed == about
+      and last suggestions.find_all returned searched
+      and searched == added
+      and if options.tweaks is none {
+        own.is_empty()
+      } else {
+        last tweak_file.read returned all and all == own
+      }
+  }
+
+  claim before report.suggestions_section(about, aim, shown, proposed) {
+    last matchup_file.read returned parsed
+      and parsed == about
+      and last suggestions.find_all(_, _, aim) returned searched
+      and searched == shown
+      and last tweak_list.with_suggestions returned all
+      and all == proposed
+  }
+
   claim before report.tweaks_section(about, _, proposed, _, top) {
     last matchup_file.read returned parsed
       and parsed == about

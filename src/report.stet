@@ -181,6 +181,27 @@ fn comparison_table(game: Game, entry: Outclassed) -> Text {
   unicode.format_table(rows, [])
 }
 
+// The row has the faction and the kind. Then it has the name of the first tweak that makes the
+// change and the faction's rounded share after it, or else says that there's no such change.
+spec fn shows_suggestion(row: [Text], suggestion: Suggestion, listed: [Tweak], game: Game) -> Bool {
+  row.size == 4
+    and suggestion.faction < game.names.size
+    and row[0] == game.names[suggestion.faction]
+    and row[1] == suggestion.kind.name
+    and if suggestion.fix is some(fix) {
+      (any at: Size {
+        tweak_list.is_first_alike(listed, at, fix.effect, game.matchups)
+          and names_choice(row[2], [at], listed)
+      })
+        and any rounded: Shares {
+          stands_for(rounded, fix.mix)
+            and is_percentage(row[3], rounded.mix.weight(suggestion.faction), rounded.places)
+        }
+    } else {
+      row[2] == "none" and row[3] == "-"
+    }
+}
+
 // `listed` has the designer's tweaks and the suggestions, and gives each change its name.
 pub fn suggestions_section(
   game: Game,
@@ -188,6 +209,15 @@ pub fn suggestions_section(
   suggested: [Suggestion],
   listed: [Tweak],
 ) -> Text {
+  // It ends with a table that has a row for each suggestion, in the same order.
+  claim suggested.is_empty() or any unicode.format_table(rows, _) returned table {
+    result.ends_with(table)
+      and rows.size == 1 + suggested.size
+      and every at, suggestion in suggested {
+        shows_suggestion(rows[at + 1], suggestion, listed, game)
+      }
+  }
+
   if suggested.is_empty() {
     return "SUGGESTIONS\n\nEvery faction has at least {points_text(goal.share)}%.\n"
   }
@@ -205,6 +235,8 @@ fn goal_text(goal: Goal) -> Text {
 }
 
 fn suggestion_row(game: Game, suggestion: Suggestion, listed: [Tweak]) -> List<Text> {
+  claim shows_suggestion(result, suggestion, listed, game)
+
   (faction, kind) = (game.names[suggestion.faction], suggestion.kind.name)
   fix = suggestion.fix else return [faction, kind, "none", "-"]
   at = tweak_list.find_alike(game.matchups, listed, fix.effect)

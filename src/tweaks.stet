@@ -54,6 +54,16 @@ pub spec fn is_excess(excess: OutOfRange, matchups: Matchups, effects: [Effect])
     and excess.rate > 100
 }
 
+// The two lists of effects lead to the same rates.
+pub spec fn is_same_change(matchups: Matchups, effects: [Effect], others: [Effect]) -> Bool {
+  every faction in 0..matchups.rates.size {
+    every opponent in 0..matchups.rates.size {
+      tweaked_units(matchups, effects, faction, opponent)
+        == tweaked_units(matchups, others, faction, opponent)
+    }
+  }
+}
+
 // An impossible rate is a failure, since capping it would rank an effect that nobody estimated.
 pub fn apply(matchups: Matchups, effects: [Effect]) -> Matchups {
   // No table has a rate above 100%, so together these say exactly when it fails.
@@ -91,6 +101,8 @@ fn apply_to_row(matchups: Matchups, effects: [Effect], faction: Size) -> List<Ra
 
 // Whether the two lists of effects change the table in exactly the same way.
 pub fn are_alike(matchups: Matchups, effects: [Effect], others: [Effect]) -> Bool {
+  claim result == is_same_change(matchups, effects, others)
+
   for faction in 0..matchups.size() {
     for opponent in 0..matchups.size() {
       if shift(effects, faction, opponent) != shift(others, faction, opponent) { return false }
