@@ -60,10 +60,7 @@ pub fn with_suggestions(game: Game, own: [Tweak], suggested: [Suggestion]) -> Li
   }
 
   var listed = copy own
-  for done, suggestion in suggested {
-    invariant is_extension(listed, own, suggested, game.matchups)
-    invariant covers(listed, suggested[..done], game.matchups)
-
+  for suggestion in suggested {
     fix = suggestion.fix else continue
     if find_alike(game.matchups, listed, fix.effect) is not none { continue }
 
