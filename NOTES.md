@@ -51,8 +51,7 @@ None.
 - A change that would take a rate outside 0 to 100 doesn't work. Between working changes of equal size,
   the short faction's greater unrounded share wins, and then the other faction that's earlier in the
   header.
-- Suggestions are listed after the designer's tweaks, in the order of their rows. One that changes the
-  table exactly as a tweak before it does isn't added, and its row shows the first such name.
+- Suggestions are listed after the designer's tweaks, in the order of their rows.
 - If a suggestion that's added has a name that matches another tweak's, there's no report, and the
   exit code is 1.
 - The Change column quotes names as the ranking does. So a tweak that's called `none` has no quotes,
