@@ -1,7 +1,11 @@
 # Notes
 
 ## Open questions about the spec
-None.
+- **What should `--round` print for a blend that rounding would spoil?** The ticket rounds every blend,
+  but SPEC.md and rule 4 need the printed blend to do better against every opponent. With `--round 50`,
+  34% A + 33% B + 33% C would become 50% A + 50% B, which may lose. The rule is kept: the faction is
+  still listed, and just that blend is printed as it is without `--round`. No other blend in multiples
+  of N is looked for, and the report has no sentence about it.
 
 ## Rules that must always hold
 1. A table whose opposing win rates don't add up to exactly 100% is refused, and no other is refused
@@ -19,6 +23,9 @@ None.
 8. No smaller allowed change of the same kind works, and `none` appears only when no allowed change of
    that kind works.
 9. Every suggestion is ranked exactly once, and is paired like any other tweak.
+10. `--round` never changes who is worth playing, which changes are suggested, or the order of the
+    ranking.
+11. Without `--round`, every report is as it was before that option was added.
 
 ## Other rules
 - A faction is worth playing however small its share. One that only breaks even against an
@@ -36,8 +43,14 @@ None.
 - A number may end in `%` or have an exponent, as in `5e1`. One with a digit other than 0 after its
   15th decimal place is refused, not rounded.
 - Every matchup that doesn't add up is reported at once. Other mistakes are reported one at a time.
-- An equilibrium's shares have one decimal place, or more if a played faction would show as 0. A
-  blend's have as few as keep it ahead. When rounding ties, the earlier faction gets the spare digit.
+- Without `--round`, an equilibrium's shares have one decimal place, or more if a played faction would
+  show as 0. A blend's have as few as keep it ahead.
+- A mix is rounded once, from its exact shares. Each goes down to its last digit, or to a multiple of N
+  with `--round N`, and the spare steps go to those that lost the most, one each. A tie goes to the
+  faction that's earlier in the header.
+- With `--round`, the equilibrium's rows still go by the exact shares, and its win rates are against the
+  exact mix. The lines about factions that round to 0% come last, in the header's order. The rates below
+  a blend are those of the shares that are printed.
 - The blend that's shown is the one whose smallest lead is greatest, before rounding.
 - A tweak that names a matchup twice, from either side, or has two `*` rows for a faction, is refused.
   A `*` row adds to the tweak's other rows.
@@ -47,7 +60,8 @@ None.
 - In the ranking, a name that could be misread is in quotes: a tweak such as `"A + B"`, a faction such
   as `"Orcs, Wild"`, `"-"`, and any that begins with a quote.
 - A faction is short if its unrounded share of the most even equilibrium is below the target, even if
-  it's worth playing, or its share is printed as the target.
+  it's worth playing, or its share is printed as the target. So with `--round`, a suggestion that works
+  may show a share below the target, or 0%.
 - A change that would take a rate outside 0 to 100 doesn't work. Between working changes of equal size,
   the short faction's greater unrounded share wins, and then the other faction that's earlier in the
   header.
