@@ -7,6 +7,9 @@ import ./numerals { is_percentage, percent_text, percent_units }
 pub type Shares { pub readonly mix: Mix, pub readonly places: Size }
   claim @mix.total.value() == 100 * big.power(10, @places)
 
+// With `--round`, shares are multiples of this many percent.
+pub type Multiple = Int where it is 1 | 2 | 4 | 5 | 10 | 20 | 25 | 50
+
 // Each share is off by less than one in its last digit, so a share of 0 stays 0.
 pub spec fn is_rounding_of(rounded: Shares, mix: Mix) -> Bool {
   rounded.mix.weights.size == mix.weights.size and every faction, share in rounded.mix.weights {
@@ -23,13 +26,24 @@ pub spec fn stands_for(rounded: Shares, mix: Mix) -> Bool {
   }
 }
 
-// Rounds every share down, and then rounds up those that lost the most until they total 100. A tie
-// goes to the earlier faction.
 pub fn round(mix: Mix, places: Size) -> Shares {
   claim result.places == places and result.mix.weights.size == mix.weights.size
   claim is_rounding_of(result, mix)
 
-  whole = Integer.from_int(10).pow(places).mul_int(100)
+  Shares { mix: apportion(mix, Integer.from_int(10).pow(places).mul_int(100)), places }
+}
+
+// A faction that's played may get 0%.
+pub fn round_to_multiples(mix: Mix, multiple: Multiple) -> Shares {
+  steps = apportion(mix, Integer.from_int(100 / multiple))
+  Shares { mix: Mix(steps.weights.map(count => count.mul_int(multiple))), places: 0 }
+}
+
+// Divides `whole` steps among the factions. It rounds every share down, and then rounds up those
+// that lost the most until no step is spare. A tie goes to the earlier faction.
+fn apportion(mix: Mix, whole: Integer) -> Mix {
+  require whole.sign() > 0
+
   var shares = List<Integer>(), shortfalls = List<Integer>(), spare = whole
   for at, weight in mix.weights {
     invariant shares.size == at and are_close(mix, whole, shares, shortfalls)
@@ -56,7 +70,7 @@ pub fn round(mix: Mix, places: Size) -> Shares {
     spare = spare.sub_int(1)
   }
 
-  Shares { mix: Mix.new(shares), places }
+  Mix(shares)
 }
 
 spec fn sum_of(numbers: [Integer]) -> Int { numbers.sum(number => number.value()) }

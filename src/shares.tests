@@ -19,6 +19,29 @@ test "the printed shares total exactly 100" (first: u32, rest: List<u32>) {
   expect total == 100
 }
 
+expect round_to_multiples(mix_of([1, 1, 1]), 10).texts() == ["40%", "30%", "30%"]
+expect round_to_multiples(mix_of([0, 1, 1, 1]), 50).texts() == ["0%", "50%", "50%", "0%"]
+expect round_to_multiples(mix_of([1, 99_999]), 1).texts() == ["0%", "100%"]
+
+// To one place these are 12.5% and 12.5%, and the tie would go to the first.
+expect round_to_multiples(mix_of([1246, 1254, 7500]), 5).texts() == ["10%", "15%", "75%"]
+
+// The rule as it's worded, in plain numbers.
+fn round_by_hand(weights: [Int], multiple: Int) -> List<Text> {
+  step = multiple * weights.sum()
+  var percents = weights.map(weight => 100 * weight / step * multiple)
+  by_loss =
+    List.filled_by(weights.size, at => at).sorted_by(at => (-(100 * weights[at] % step), at))
+  for at in by_loss[..(100 - percents.sum()) / multiple] { percents[at] += multiple }
+  percents.map(percent => "{percent}%")
+}
+
+test "the spare steps go to those that lost the most" (weights: List<u8>, last: u8) {
+  multiple: Multiple = each(1, 2, 4, 5, 10, 20, 25, 50)
+  all = weights.map(weight => Int(weight)) + [Int(last) + 1]
+  expect round_to_multiples(mix_of(all), multiple).texts() == round_by_hand(all, multiple)
+}
+
 test "a mix's line names just the factions that have a share" {
   names: List<Text> = ["Elves", "Orcs", "Dwarves"]
   expect mix_text(names, round(mix_of([0, 3, 5]), 1)) == "37.5% Orcs + 62.5% Dwarves"
