@@ -1,4 +1,5 @@
-// balance MATCHUPS [TWEAKS] [--top N] [--suggest [--share P] [--step S] [--limit L] [--keep]]
+// balance MATCHUPS [TWEAKS] [--top N] [--round N]
+//   [--suggest [--share P] [--step S] [--limit L] [--keep]]
 //
 // Reads the files and prints the report. No other module reaches the outside world.
 import cli
@@ -8,10 +9,11 @@ import unicode
 import ./equilibrium
 import ./goals { Amount, Goal }
 import ./matchup_file
-import ./matchups { points_text }
+import ./matchups { Points, points_text }
 import ./outclassing
 import ./ranking
 import ./report
+import ./shares { Multiple }
 import ./sheet { Refusal }
 import ./suggestions
 import ./tweak_file
@@ -37,11 +39,30 @@ Number is FromText {
   }
 }
 
+// The N of `--round N`, which is written as in the tables too.
+type Rounding { multiple: Multiple }
+
+Rounding is Shown {
+  fn text(self) -> Text { "{@multiple}" }
+}
+
+Rounding is FromText {
+  misfit = "must be 1, 2, 4, 5, 10, 20, 25 or 50"
+
+  fn read(text: Str) -> Rounding? {
+    points = try sheet.read_points(unicode.trim(text))
+    whole = points.to_int(:down)
+    if points != Points(whole) { return none }
+    Rounding { multiple: try Multiple.of(whole) }
+  }
+}
+
 // Finds the mix of factions that expert players would choose, and ranks tweaks that widen it.
 data Options {
   matchups: cli.File,  // a CSV table of how often each row's faction beats each column's
   tweaks: cli.File?,   // a CSV list with the columns tweak, faction, opponent and change
   top: RowCount?,      // list only the best N tweaks and pairs
+  round: Rounding?,    // print shares as multiples of N percent: 1, 2, 4, 5, 10, 20, 25 or 50
   suggest: Bool,       // find and rank the smallest changes that give each faction a share
   share: Number?,      // the share to aim for, in percent (default 5)
   step: Number?,       // try changes of S, 2S, 3S and so on, in points (default 0.5)
@@ -58,6 +79,7 @@ Options is cli.Cli {
   matchups as "MATCHUPS",
   tweaks as "TWEAKS",
   top as "--top N",
+  round as "--round N",
   share as "--share P",
   step as "--step S",
   limit as "--limit L"
@@ -89,8 +111,10 @@ fn run(options: Options) {
   claim if matchup_file.read failed _ { fails and io.printed() == "" }
 
   // The sections, which have claims of their own, are about what was read and asked for.
-  claim before report.equilibrium_section(about, _) {
-    last matchup_file.read returned parsed and parsed == about
+  claim before report.equilibrium_section(about, _, rounding) {
+    last matchup_file.read returned parsed
+      and parsed == about
+      and rounding == options.round?.multiple
   }
 
   claim before report.outclassed_section(about, _) {
@@ -116,19 +140,21 @@ fn run(options: Options) {
       }
   }
 
-  claim before report.suggestions_section(about, aim, shown, proposed) {
+  claim before report.suggestions_section(about, aim, shown, proposed, rounding) {
     last matchup_file.read returned parsed
       and parsed == about
+      and rounding == options.round?.multiple
       and last suggestions.find_all(_, _, aim) returned searched
       and searched == shown
       and last tweak_list.with_suggestions returned all
       and all == proposed
   }
 
-  claim before report.tweaks_section(about, _, proposed, _, top) {
+  claim before report.tweaks_section(about, _, proposed, _, top, rounding) {
     last matchup_file.read returned parsed
       and parsed == about
       and top == options.top
+      and rounding == options.round?.multiple
       and if options.suggest {
         last tweak_list.with_suggestions returned all and all == proposed
       } else {
@@ -160,9 +186,10 @@ fn run(options: Options) {
   var listed = List<Tweak>()
   if options.tweaks is some(file) { listed = load(file, text => tweak_file.read(text, game)) }
 
+  round_to = options.round?.multiple
   found = equilibrium.solve(game.matchups)
   var sections: List<Text> = [
-    report.equilibrium_section(game, found),
+    report.equilibrium_section(game, found, round_to),
     report.outclassed_section(game, outclassing.find_all(game.matchups, found.mix)),
   ]
 
@@ -173,12 +200,12 @@ fn run(options: Options) {
       fail Failure.name_taken(e)
     }
 
-    sections.push(report.suggestions_section(game, goal, suggested, listed))
+    sections.push(report.suggestions_section(game, goal, suggested, listed, round_to))
   }
 
   if options.suggest or options.tweaks is not none {
     ranked = ranking.rank(game.matchups, listed)
-    sections.push(report.tweaks_section(game, found.mix, listed, ranked, options.top))
+    sections.push(report.tweaks_section(game, found.mix, listed, ranked, options.top, round_to))
   }
 
   io.with_stdout(print => print(sections.join("\n"))) catch e { fail Failure.output_lost(e) }

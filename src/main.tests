@@ -352,3 +352,18 @@ test "when nobody is short, there's nothing to rank" with scenarios {
     expect_suggested(table, "--suggest", sections)
   })
 }
+
+test "--round takes only its eight numbers, written as in the tables" with scenarios {
+  with_tool(() => {
+    for number in ["1", "2", "4", "5", "10", "20", "25", "50", "5.0", "+2.5e1", "' 10 % '"] {
+      result = run_on_pair("--round {number}")
+      expect result.exit_code == 0 and result.stdout.contains("\nTotal     100%\n")
+    }
+
+    for number in ["3", "2.5", "0", "-5", "100", "0.5", "5.000000000000001", "1e9", "five", "''"] {
+      result = run_on_pair("--round {number}")
+      expect result.exit_code == 2 and result.stdout == ""
+      expect result.stderr.contains("--round")
+    }
+  })
+}

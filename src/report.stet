@@ -9,7 +9,7 @@ import ./mixes { Mix }
 import ./numerals { decimal_text, is_percentage, percent_text, percent_units }
 import ./outclassing { Outclassed, are_all_outclassed }
 import ./ranking { Candidate, Choice, Impossible, Ranking, is_ranking }
-import ./shares { Shares, mix_text, spells_mix, stands_for }
+import ./shares { Multiple, Shares, mix_text, spells_mix, stands_for }
 import ./sheet
 import ./suggestions { Suggestion }
 import ./theory { count_worth_playing, is_widest_equilibrium, outclasses }
@@ -17,22 +17,26 @@ import ./tweak_file
 import ./tweak_list
 import ./tweaks { Tweak }
 
-pub fn equilibrium_section(game: Game, found: Equilibrium) -> Text {
+pub fn equilibrium_section(game: Game, found: Equilibrium, round_to: Multiple?) -> Text {
   proved require is_widest_equilibrium(found.mix, game.matchups)
   claim result.starts_with(
     "EQUILIBRIUM\n\nWorth playing: " + signed_decimal(count_worth_playing(game.matchups)) + " of "
   )
 
   claim any unicode.format_table(rows, _) returned table {
-    result.contains(table) and tabulates(rows, found.mix, game.names)
+    result.contains(table) and any rounded: Shares {
+      stands_for(rounded, found.mix, round_to) and tabulates(rows, rounded, game.names)
+    }
   }
 
   proof theory.widest_plays_what_is_worth_playing(found.mix, game.matchups)
   playable = found.mix.played().size
   factions = game.names.size.with_noun("faction", "factions")
-  table = unicode.format_table(equilibrium_rows(game, found.mix), [:left, :right, :right])
+  rounded = shares.round_equilibrium(found.mix, round_to)
+  table = unicode.format_table(equilibrium_rows(game, found.mix, rounded), [:left, :right, :right])
   heading = "EQUILIBRIUM\n\nWorth playing: {playable} of {factions}.\n\n"
-  text = heading + table + "\n" + footnotes(game, found)
+  text =
+    heading + table + "\n" + footnotes(game, found) + rounded_away_text(game, found.mix, rounded)
   prove appears_at(text, table, heading.size)
   text
 }
@@ -53,13 +57,18 @@ fn footnotes(game: Game, found: Equilibrium) -> Text {
   text
 }
 
-// The rows are a heading, the mix's rounded shares and a total of 100.
-spec fn tabulates(rows: [List<Text>], mix: Mix, names: [Text]) -> Bool {
-  rows.size >= 2 and any rounded: Shares {
-    stands_for(rounded, mix)
-      and lists_shares(rows[1..rows.size - 1], rounded, names)
-      and share_in(rows[rows.size - 1]) == 100 * big.power(10, rounded.places)
-  }
+fn rounded_away_text(game: Game, mix: Mix, rounded: Shares) -> Text {
+  mix.played()
+    .filter(faction => not rounded.mix.plays(faction))
+    .map(faction => "{game.names[faction]} is worth playing, but its share rounds to 0%.\n")
+    .join("")
+}
+
+// The rows are a heading, the rounded shares and a total of 100.
+spec fn tabulates(rows: [List<Text>], rounded: Shares, names: [Text]) -> Bool {
+  rows.size >= 2
+    and lists_shares(rows[1..rows.size - 1], rounded, names)
+    and share_in(rows[rows.size - 1]) == 100 * big.power(10, rounded.places)
 }
 
 // Each faction has one row, with its name and its share, and the numbers in that column total 100.
@@ -82,11 +91,10 @@ spec fn share_in(row: [Text]) -> Int {
   if row.size >= 2 { percent_units(row[1]) } else { 0 }
 }
 
-fn equilibrium_rows(game: Game, mix: Mix) -> List<List<Text>> {
-  require mix.weights.size == game.names.size
-  claim tabulates(result, mix, game.names)
+fn equilibrium_rows(game: Game, mix: Mix, rounded: Shares) -> List<List<Text>> {
+  require rounded.mix.weights.size == game.names.size
+  claim tabulates(result, rounded, game.names)
 
-  rounded = shares.round_keeping_all(mix)
   var rows: List<List<Text>> = [["Faction", "Share", "Wins against the mix"]]
   rows.append(faction_rows(game, mix, rounded))
   rows.push(["Total", percent_text(rounded.mix.total, rounded.places)])
@@ -137,7 +145,7 @@ fn opposing_rate_text(mix: Mix, wins: big.Integer) -> Text {
 // The text begins by calling the faction outclassed by a blend that, as printed, does outclass it.
 spec fn gives_verdict(text: [u8], entry: Outclassed, game: Game) -> Bool {
   outclasses(entry.blend.mix, entry.faction, game.matchups) and any blend: Text {
-    spells_mix(blend, entry.blend, game.names)
+    spells_mix(blend, entry.blend, entry.blend.mix, game.names)
       and text.starts_with("\n" + game.names[entry.faction] + ": outclassed by " + blend + ".\n")
   }
 }
@@ -162,7 +170,7 @@ fn verdict_text(game: Game, entry: Outclassed) -> Text {
   proved require outclasses(entry.blend.mix, entry.faction, game.matchups)
   claim gives_verdict(result, entry, game)
 
-  blend = mix_text(game.names, entry.blend)
+  blend = mix_text(game.names, entry.blend, entry.blend.mix)
   "\n{game.names[entry.faction]}: outclassed by {blend}.\n\n" + comparison_table(game, entry)
 }
 
@@ -183,7 +191,13 @@ fn comparison_table(game: Game, entry: Outclassed) -> Text {
 
 // The row has the faction and the kind. Then it has the name of the first tweak that makes the
 // change and the faction's rounded share after it, or else says that there's no such change.
-spec fn shows_suggestion(row: [Text], suggestion: Suggestion, listed: [Tweak], game: Game) -> Bool {
+spec fn shows_suggestion(
+  row: [Text],
+  suggestion: Suggestion,
+  listed: [Tweak],
+  game: Game,
+  round_to: Multiple?,
+) -> Bool {
   row.size == 4
     and suggestion.faction < game.names.size
     and row[0] == game.names[suggestion.faction]
@@ -194,7 +208,7 @@ spec fn shows_suggestion(row: [Text], suggestion: Suggestion, listed: [Tweak], g
           and names_choice(row[2], [at], listed)
       })
         and any rounded: Shares {
-          stands_for(rounded, fix.mix)
+          stands_for(rounded, fix.mix, round_to)
             and is_percentage(row[3], rounded.mix.weight(suggestion.faction), rounded.places)
         }
     } else {
@@ -208,13 +222,14 @@ pub fn suggestions_section(
   goal: Goal,
   suggested: [Suggestion],
   listed: [Tweak],
+  round_to: Multiple?,
 ) -> Text {
   // It ends with a table that has a row for each suggestion, in the same order.
   claim suggested.is_empty() or any unicode.format_table(rows, _) returned table {
     result.ends_with(table)
       and rows.size == 1 + suggested.size
       and every at, suggestion in suggested {
-        shows_suggestion(rows[at + 1], suggestion, listed, game)
+        shows_suggestion(rows[at + 1], suggestion, listed, game, round_to)
       }
   }
 
@@ -223,7 +238,10 @@ pub fn suggestions_section(
   }
 
   var rows: List<List<Text>> = [["Faction", "Kind", "Change", "Share"]]
-  for suggestion in suggested { rows.push(suggestion_row(game, suggestion, listed)) }
+  for suggestion in suggested {
+    rows.push(suggestion_row(game, suggestion, listed, round_to))
+  }
+
   table = unicode.format_table(rows, [:left, :left, :left, :right])
   "SUGGESTIONS\n\n" + goal_text(goal) + "\n" + table
 }
@@ -234,14 +252,19 @@ fn goal_text(goal: Goal) -> Text {
     + "in steps of {points_text(goal.step)} up to {points_text(goal.limit)}:\n"
 }
 
-fn suggestion_row(game: Game, suggestion: Suggestion, listed: [Tweak]) -> List<Text> {
-  claim shows_suggestion(result, suggestion, listed, game)
+fn suggestion_row(
+  game: Game,
+  suggestion: Suggestion,
+  listed: [Tweak],
+  round_to: Multiple?,
+) -> List<Text> {
+  claim shows_suggestion(result, suggestion, listed, game, round_to)
 
   (faction, kind) = (game.names[suggestion.faction], suggestion.kind.name)
   fix = suggestion.fix else return [faction, kind, "none", "-"]
   at = tweak_list.find_alike(game.matchups, listed, fix.effect)
     else panic("every suggestion is listed")
-  share = shares.round_keeping_all(fix.mix).share_text(suggestion.faction)
+  share = shares.round_equilibrium(fix.mix, round_to).share_text(suggestion.faction)
   [faction, kind, choice_text(listed, [at]), share]
 }
 
@@ -254,6 +277,7 @@ pub fn tweaks_section(
   listed: [Tweak],
   ranked: Ranking,
   top: Int?,
+  round_to: Multiple?,
 ) -> Text {
   proved require is_widest_equilibrium(before, game.matchups)
   proved require is_ranking(ranked, game.matchups, listed)
@@ -271,7 +295,7 @@ pub fn tweaks_section(
   // It ends by recommending the best candidate, or else by saying truly that none would help.
   spec playable = count_worth_playing(game.matchups)
   claim if ranked.candidates.first() is some(best) and best.playable > playable {
-    recommends(result, best, listed, game.names)
+    recommends(result, best, listed, game.names, round_to)
   }
 
   claim if not listed.is_empty() and every each in ranked.candidates { each.playable <= playable } {
@@ -291,7 +315,7 @@ pub fn tweaks_section(
   not_ranked = not_ranked_text(game, listed, ranked.impossible)
   text += not_ranked
   if ranked.candidates.first() is some(best) and best.playable > before.played().size {
-    text += "\n" + best_mix_text(game, listed, best)
+    text += "\n" + best_mix_text(game, listed, best, round_to)
   } else {
     text += nothing_widens
   }
@@ -316,22 +340,28 @@ fn not_ranked_text(game: Game, listed: [Tweak], impossible: [Impossible]) -> Tex
 }
 
 // The text's last two lines are the names of the candidate's tweaks, and its mix, rounded.
-spec fn recommends(text: [u8], best: Candidate, listed: [Tweak], names: [Text]) -> Bool {
+spec fn recommends(
+  text: [u8],
+  best: Candidate,
+  listed: [Tweak],
+  names: [Text],
+  round_to: Multiple?,
+) -> Bool {
   any choice: Text {
     names_choice(choice, best.choice, listed) and any rounded: Shares {
-      stands_for(rounded, best.mix) and any line: Text {
-        spells_mix(line, rounded, names)
+      stands_for(rounded, best.mix, round_to) and any line: Text {
+        spells_mix(line, rounded, best.mix, names)
           and text.ends_with("With " + choice + ", experts would play:\n" + line + "\n")
       }
     }
   }
 }
 
-fn best_mix_text(game: Game, listed: [Tweak], best: Candidate) -> Text {
+fn best_mix_text(game: Game, listed: [Tweak], best: Candidate, round_to: Multiple?) -> Text {
   proved require ranking.is_choice(best.choice, listed.size)
-  claim recommends(result, best, listed, game.names)
+  claim recommends(result, best, listed, game.names, round_to)
 
-  mix = mix_text(game.names, shares.round_keeping_all(best.mix))
+  mix = mix_text(game.names, shares.round_equilibrium(best.mix, round_to), best.mix)
   "With {choice_text(listed, best.choice)}, experts would play:\n{mix}\n"
 }
 

@@ -1,9 +1,9 @@
 import ./matchup_file
 import ./samples
 
-fn equilibrium_of(table: Str) -> Text {
+fn equilibrium_of(table: Str, round_to: Multiple? = none) -> Text {
   game = matchup_file.read(table) catch e { panic("{e}") }
-  equilibrium_section(game, equilibrium.solve(game.matchups))
+  equilibrium_section(game, equilibrium.solve(game.matchups), round_to)
 }
 
 test "a near miss shows below 50%, and the printed shares total 100" {
@@ -33,6 +33,34 @@ test "says when there are other equilibria, and why breaking even isn't enough" 
   ]
 }
 
+test "in round numbers, the rows keep their order, and the lines about 0% come last" {
+  // A, B and C have 1, 2 and 40 of 43 games.
+  expect equilibrium_of(",A,B,C\nA,,90,48\nB,10,,51\nC,52,49,\n", round_to: 50) == """
+    EQUILIBRIUM
+
+    Worth playing: 3 of 3 factions.
+
+    Faction  Share  Wins against the mix
+    C         100%                 50.0%
+    B           0%                 50.0%
+    A           0%                 50.0%
+    Total     100%
+
+    Shares are rounded. Win rates are against the exact mix, and are rounded down.
+    A is worth playing, but its share rounds to 0%.
+    B is worth playing, but its share rounds to 0%.
+
+    """
+
+  // A, B and C have a third each.
+  ties = ",A,B,C,D\nA,,50,50,40\nB,50,,50,60\nC,50,50,,50\nD,60,40,50,\n"
+  expect equilibrium_of(ties, round_to: 50).lines().last_items(3) == [
+    "Other mixes are equilibria too. This is the most even one.",
+    "D can break even against this mix, but any mix with D can be beaten.",
+    "C is worth playing, but its share rounds to 0%.",
+  ]
+}
+
 test "an outclassed faction comes with its blend, and the exact rates of both" {
   game = matchup_file.read(",A,B,C,D\nA,,70,30,70\nB,30,,70,45\nC,70,30,,58\nD,30,55,42,\n")
   outclassed = outclassing.find_all(game.matchups, equilibrium.solve(game.matchups).mix)
@@ -56,11 +84,11 @@ test "says when no faction is outclassed" {
     .ends_with("No faction is outclassed by a blend of the others.\n")
 }
 
-fn suggestions_of(table: Str, goal: Goal) -> Text {
+fn suggestions_of(table: Str, goal: Goal, round_to: Multiple? = none) -> Text {
   game = matchup_file.read(table) catch e { panic("{e}") }
   suggested = suggestions.find_all(game.matchups, equilibrium.solve(game.matchups).mix, goal)
   listed = tweak_list.with_suggestions(game, [], suggested) catch e { panic("{e}") }
-  suggestions_section(game, goal, suggested, listed)
+  suggestions_section(game, goal, suggested, listed, round_to)
 }
 
 test "a suggestion's row has the first name for its change, quoted as in the ranking" {
@@ -89,6 +117,12 @@ test "a suggestion's share has as many places as the changed table's report woul
   ]
 }
 
+test "in round numbers, a suggestion that works may show 0%" {
+  table = ",A,B,C\nA,,90,9\nB,10,,49.02\nC,91,50.98,\n"
+  expect suggestions_of(table, Goal { share: 0.02, limit: 1 }, round_to: 1).lines()[6]
+    == "A        nerf     C -1          0%"
+}
+
 test "says when nobody is short" {
   expect suggestions_of(",A,B\nA,,50\nB,50,\n", Goal { share: 50 })
     == "SUGGESTIONS\n\nEvery faction has at least 50%.\n"
@@ -98,7 +132,7 @@ fn tweaks_of(rows: Str, top: Int? = none) -> Text {
   game = matchup_file.read(",A,B\nA,,50\nB,50,\n") catch e { panic("{e}") }
   listed = tweak_file.read("tweak,faction,opponent,change\n{rows}", game) catch e { panic("{e}") }
   before = equilibrium.solve(game.matchups).mix
-  tweaks_section(game, before, listed, ranking.rank(game.matchups, listed), top)
+  tweaks_section(game, before, listed, ranking.rank(game.matchups, listed), top, none)
 }
 
 test "says which pairs aren't ranked, and when nothing helps" {
@@ -138,7 +172,7 @@ test "a tweak is named even if nothing at all can be ranked" {
   effect = tweaks.Effect { faction: 0, opponent: 1, change: 51 }
   listed = [Tweak { name: "Huge", effects: [effect] }]
   before = equilibrium.solve(game.matchups).mix
-  expect tweaks_section(game, before, listed, ranking.rank(game.matchups, listed), none)
+  expect tweaks_section(game, before, listed, ranking.rank(game.matchups, listed), none, none)
     .contains("With Huge, A would win 101% against B.")
 }
 

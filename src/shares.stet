@@ -2,6 +2,7 @@
 import big { Integer }
 import ./mixes { Mix }
 import ./numerals { is_percentage, percent_text, percent_units }
+import ./theory { plays_all_of }
 
 // A mix whose weights count the last printed digit, so with one place, 125 is 12.5%.
 pub type Shares { pub readonly mix: Mix, pub readonly places: Size }
@@ -19,8 +20,21 @@ pub spec fn is_rounding_of(rounded: Shares, mix: Mix) -> Bool {
   }
 }
 
-// It's a rounding in which just the factions that the mix plays have a share.
-pub spec fn stands_for(rounded: Shares, mix: Mix) -> Bool {
+// Each share is a multiple, with no places, and is less than one multiple from the exact share.
+pub spec fn is_in_multiples(rounded: Shares, mix: Mix, multiple: Int) -> Bool {
+  multiple > 0
+    and rounded.places == 0
+    and rounded.mix.weights.size == mix.weights.size
+    and every faction in 0..mix.weights.size {
+      error = rounded.mix.weight(faction) * mix.total.value() - 100 * mix.weight(faction)
+      rounded.mix.weight(faction) % multiple == 0 and error.abs() < multiple * mix.total.value()
+    }
+}
+
+// It's the rounding that was asked for, or else one in which just the factions that the mix plays
+// have a share.
+pub spec fn stands_for(rounded: Shares, mix: Mix, round_to: Multiple?) -> Bool {
+  if round_to is some(multiple) { return is_in_multiples(rounded, mix, multiple) }
   is_rounding_of(rounded, mix) and every faction in 0..mix.weights.size {
     (rounded.mix.weight(faction) > 0) == (mix.weight(faction) > 0)
   }
@@ -35,6 +49,8 @@ pub fn round(mix: Mix, places: Size) -> Shares {
 
 // A faction that's played may get 0%.
 pub fn round_to_multiples(mix: Mix, multiple: Multiple) -> Shares {
+  claim is_in_multiples(result, mix, multiple)
+
   steps = apportion(mix, Integer.from_int(100 / multiple))
   Shares { mix: Mix(steps.weights.map(count => count.mul_int(multiple))), places: 0 }
 }
@@ -97,9 +113,19 @@ fn find_largest(numbers: [Integer]) -> Size {
   largest
 }
 
+pub fn round_equilibrium(mix: Mix, round_to: Multiple?) -> Shares {
+  claim stands_for(result, mix, round_to)
+
+  if round_to is some(multiple) {
+    round_to_multiples(mix, multiple)
+  } else {
+    round_keeping_all(mix)
+  }
+}
+
 // Rounds to one decimal place, or to as many as it takes for no played faction to show as 0.
-pub fn round_keeping_all(mix: Mix) -> Shares {
-  claim stands_for(result, mix)
+fn round_keeping_all(mix: Mix) -> Shares {
+  claim stands_for(result, mix, none)
 
   var places: Size = 1
   loop {
@@ -115,10 +141,10 @@ pub fn Shares.share_text(self, faction: Size) -> Text {
   percent_text(@mix.weights[faction], @places)
 }
 
-// The text has a term for each faction with a share and for no other, and the numbers that a reader
-// finds in those terms total 100.
-pub spec fn spells_mix(text: [u8], rounded: Shares, names: [Text]) -> Bool {
-  played = range_list(0, names.size).filter(faction => rounded.mix.weight(faction) > 0)
+// The text has a term for each faction that `named` plays and for no other, and the numbers that a
+// reader finds in those terms total 100.
+pub spec fn spells_mix(text: [u8], rounded: Shares, named: Mix, names: [Text]) -> Bool {
+  played = range_list(0, names.size).filter(faction => named.weight(faction) > 0)
   any terms: List<Text> {
     text == terms.join(" + ")
       and terms.sum(term => percent_units(term)) == 100 * big.power(10, rounded.places)
@@ -136,12 +162,14 @@ spec fn is_term(term: [u8], rounded: Shares, faction: Int, names: [Text]) -> Boo
     and term[end..] == " " + names[faction]
 }
 
-// Writes a mix on one line, as in "62.5% Elves + 37.5% Orcs".
-pub fn mix_text(names: [Text], rounded: Shares) -> Text {
-  require names.size == rounded.mix.weights.size
-  claim spells_mix(result, rounded, names)
+// Writes a mix on one line, as in "62.5% Elves + 37.5% Orcs". It has the factions that `named`
+// plays, even those whose rounded share is 0.
+pub fn mix_text(names: [Text], rounded: Shares, named: Mix) -> Text {
+  require names.size == rounded.mix.weights.size == named.weights.size
+  proved require plays_all_of(named, rounded.mix)
+  claim spells_mix(result, rounded, named, names)
 
-  played = rounded.mix.played()
+  played = named.played()
   var terms = List<Text>()
   for at, faction in played {
     invariant terms.sum(term => percent_units(term))
@@ -150,7 +178,7 @@ pub fn mix_text(names: [Text], rounded: Shares) -> Text {
     terms.push(term_text(names, rounded, faction))
   }
 
-  proof played_weights_add_up(rounded.mix)
+  proof played_weights_add_up(rounded.mix, named)
   terms.join(" + ")
 }
 
@@ -161,9 +189,10 @@ fn term_text(names: [Text], rounded: Shares, faction: Size) -> Text {
   "{rounded.share_text(faction)} {names[faction]}"
 }
 
-proof fn played_weights_add_up(mix: Mix) {
+proof fn played_weights_add_up(mix: Mix, named: Mix) {
+  require plays_all_of(named, mix)
   claim range_list(0, mix.weights.size)
-      .filter(faction => mix.weight(faction) > 0)
+      .filter(faction => named.weight(faction) > 0)
       .sum(faction => mix.weight(faction))
     == mix.total.value()
 }

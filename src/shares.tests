@@ -44,6 +44,13 @@ test "the spare steps go to those that lost the most" (weights: List<u8>, last: 
 
 test "a mix's line names just the factions that have a share" {
   names: List<Text> = ["Elves", "Orcs", "Dwarves"]
-  expect mix_text(names, round(mix_of([0, 3, 5]), 1)) == "37.5% Orcs + 62.5% Dwarves"
-  expect mix_text(names, round(mix_of([1, 0, 999]), 0)) == "100% Dwarves"
+  (close, lopsided) = (round(mix_of([0, 3, 5]), 1), round(mix_of([1, 0, 999]), 0))
+  expect mix_text(names, close, close.mix) == "37.5% Orcs + 62.5% Dwarves"
+  expect mix_text(names, lopsided, lopsided.mix) == "100% Dwarves"
+}
+
+test "a mix's line can name a faction whose share rounds to 0" {
+  names: List<Text> = ["Elves", "Orcs", "Dwarves"]
+  exact = mix_of([1, 0, 999])
+  expect mix_text(names, round_to_multiples(exact, 5), exact) == "0% Elves + 100% Dwarves"
 }

@@ -17,7 +17,7 @@ pub spec fn is_widest_equilibrium(mix: Mix, matchups: Matchups) -> Bool {
   }
 }
 
-spec fn plays_all_of(mix: Mix, other: Mix) -> Bool {
+pub spec fn plays_all_of(mix: Mix, other: Mix) -> Bool {
   every faction in 0..other.weights.size { mix.weight(faction) > 0 or other.weight(faction) == 0 }
 }
 
