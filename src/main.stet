@@ -58,6 +58,7 @@ Rounding is FromText {
 }
 
 // Finds the mix of factions that expert players would choose, and ranks tweaks that widen it.
+// A blend keeps finer shares if --round would cost it its lead over the faction that it outclasses.
 data Options {
   matchups: cli.File,  // a CSV table of how often each row's faction beats each column's
   tweaks: cli.File?,   // a CSV list with the columns tweak, faction, opponent and change
@@ -117,6 +118,7 @@ fn run(options: Options) {
       and rounding == options.round?.multiple
   }
 
+  claim before outclassing.find_all(_, _, rounding) { rounding == options.round?.multiple }
   claim before report.outclassed_section(about, _) {
     last matchup_file.read returned parsed and parsed == about
   }
@@ -190,7 +192,7 @@ fn run(options: Options) {
   found = equilibrium.solve(game.matchups)
   var sections: List<Text> = [
     report.equilibrium_section(game, found, round_to),
-    report.outclassed_section(game, outclassing.find_all(game.matchups, found.mix)),
+    report.outclassed_section(game, outclassing.find_all(game.matchups, found.mix, round_to)),
   ]
 
   if options.suggest {

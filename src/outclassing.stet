@@ -2,7 +2,7 @@
 import big { Integer }
 import ./matchups { Matchups }
 import ./mixes { Mix }
-import ./shares { Shares }
+import ./shares { Multiple, Shares }
 import ./theory { is_best_reply, is_outclassed, outclasses }
 import ./zero_sum
 
@@ -15,7 +15,7 @@ pub spec fn are_all_outclassed(found: [Outclassed], matchups: Matchups) -> Bool 
       == range_list(0, matchups.rates.size).filter(faction => is_outclassed(faction, matchups))
 }
 
-pub fn find_all(matchups: Matchups, equilibrium: Mix) -> List<Outclassed> {
+pub fn find_all(matchups: Matchups, equilibrium: Mix, round_to: Multiple?) -> List<Outclassed> {
   require equilibrium.weights.size == matchups.size()
   claim are_all_outclassed(result, matchups)
 
@@ -23,15 +23,17 @@ pub fn find_all(matchups: Matchups, equilibrium: Mix) -> List<Outclassed> {
   for faction in 0..matchups.size() {
     // This spares the solver every faction that's worth playing.
     if does_best_against(equilibrium, faction, matchups) { continue }
-    if find_blend(matchups, faction) is some(blend) { found.push(Outclassed { faction, blend }) }
+    if find_blend(matchups, faction, round_to) is some(blend) {
+      found.push(Outclassed { faction, blend })
+    }
   }
 
   found
 }
 
 // Returns a blend that outclasses the faction, or none if there's no such blend. It's the one whose
-// smallest lead is greatest, rounded to the fewest decimal places that keep every lead.
-fn find_blend(matchups: Matchups, faction: Size) -> Shares? {
+// smallest lead is greatest, rounded.
+fn find_blend(matchups: Matchups, faction: Size, round_to: Multiple? = none) -> Shares? {
   require faction < matchups.size()
   claim if result is some(blend) { outclasses(blend.mix, faction, matchups) }
   claim if result is none { not is_outclassed(faction, matchups) }
@@ -40,6 +42,19 @@ fn find_blend(matchups: Matchups, faction: Size) -> Shares? {
   if does_best_against(kindest_opponents(matchups, faction), faction, matchups) { return none }
   exact = best_blend(matchups, faction)
   if not does_better(exact, faction, matchups) { panic("the solver's blend failed its check") }
+  round_blend(exact, faction, matchups, round_to)
+}
+
+// Rounds as `round_to` asks, unless the blend would then fail to outclass the faction. Otherwise it
+// has the fewest decimal places that keep every lead.
+fn round_blend(exact: Mix, faction: Size, matchups: Matchups, round_to: Multiple?) -> Shares {
+  require exact.weights.size == matchups.size() and faction < matchups.size()
+  claim outclasses(result.mix, faction, matchups)
+
+  if round_to is some(multiple) {
+    blend = shares.round_to_multiples(exact, multiple)
+    if does_better(blend.mix, faction, matchups) { return blend }
+  }
 
   // This ends because the exact blend has a lead to spare, and each place cuts the error to a
   // tenth.

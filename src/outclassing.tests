@@ -36,6 +36,20 @@ test "a narrow lead gets as many places as it needs to survive rounding" {
   expect blend.share_text(0) == "33.333333333333334%"
 }
 
+test "a blend is in round numbers if it's still ahead, and may lose a faction" {
+  blend = find_blend(cycle_and([35, 35, 35]), 3, round_to: 50) else panic("it's far behind")
+  expect blend.places == 0 and ratio(blend.mix) == [1, 1, 0, 0]
+}
+
+test "a blend that round numbers would leave level or behind is rounded as usual" {
+  // A blend of 40, 30 and 30 wins 48% against the third faction, and one of 50 and 50 wins 40%
+  // against the first.
+  (rate, multiple): (Rate, Multiple) = each((48, 10), (49, 10), (40, 50), (49.999, 1))
+  table = cycle_and([rate; 3])
+  blend = find_blend(table, 3, round_to: multiple) else panic("an equal blend is ahead")
+  expect blend == find_blend(table, 3)
+}
+
 // If some mix of opponents suits the faction at least as well as it does any other, then no blend
 // can be ahead against all of them. The solver finds that mix, and plain sums check it.
 fn is_best_against_some_mix(table: Matchups, faction: Size) -> Bool {
@@ -58,7 +72,7 @@ fn is_best_against_some_mix(table: Matchups, faction: Size) -> Bool {
 }
 
 fn expect_none_missed(table: Matchups) {
-  outclassed = find_all(table, equilibrium.solve(table).mix).map(entry => entry.faction)
+  outclassed = find_all(table, equilibrium.solve(table).mix, none).map(entry => entry.faction)
   for faction in 0..table.size() {
     expect outclassed.has(faction) != is_best_against_some_mix(table, faction)
   }
@@ -93,7 +107,7 @@ test "a plain search finds no blend with a greater smallest lead, and none that 
   edges: [Edge; 21],
 ) {
   table = tied_matchups(size, edges)
-  outclassed = find_all(table, equilibrium.solve(table).mix).map(entry => entry.faction)
+  outclassed = find_all(table, equilibrium.solve(table).mix, none).map(entry => entry.faction)
   for faction in 0..size {
     best = ratio(best_blend(table, faction))
     best_lead = smallest_lead(best, table, faction)

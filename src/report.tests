@@ -63,7 +63,7 @@ test "in round numbers, the rows keep their order, and the lines about 0% come l
 
 test "an outclassed faction comes with its blend, and the exact rates of both" {
   game = matchup_file.read(",A,B,C,D\nA,,70,30,70\nB,30,,70,45\nC,70,30,,58\nD,30,55,42,\n")
-  outclassed = outclassing.find_all(game.matchups, equilibrium.solve(game.matchups).mix)
+  outclassed = outclassing.find_all(game.matchups, equilibrium.solve(game.matchups).mix, none)
   expect outclassed_section(game, outclassed) == """
     OUTCLASSED
 
