@@ -145,8 +145,8 @@ def shares_in(text):
     return {int(faction): share for faction, share in re.findall(r"^F(\d+) +([\d.]+)%", text, re.M)}
 
 
-def printed_shares(rates):
-    return shares_in(run(rates, tweaks=[]).stdout.split("\nOUTCLASSED\n")[0])
+def printed_shares(rates, options=()):
+    return shares_in(run(rates, [], options).stdout.split("\nOUTCLASSED\n")[0])
 
 
 def read_change(name):
@@ -190,6 +190,75 @@ def check_suggestions(rates, *options):
     return len(names)
 
 
+def check_in_multiples(rounded, plain, multiple):
+    """The plain shares are within 0.1 of the exact ones."""
+    assert list(rounded) == list(plain) and sum(map(int, rounded.values())) == 100
+    for faction, share in rounded.items():
+        assert int(share) % multiple == 0
+        assert abs(int(share) - Fraction(plain[faction])) < multiple + Fraction("0.1")
+
+
+def check_rounded(rates, multiple, tweak_count, *options):
+    """Compares a report with and without --round. Returns how many blends kept finer shares."""
+    tweaks = [make_tweak(len(rates)) for _ in range(tweak_count)]
+    rounding = ["--round", str(multiple)]
+    results = [run(rates, tweaks, [*options, *more]) for more in ([], rounding)]
+    assert [result.returncode for result in results] == [0, 0]
+    plain, rounded = [
+        dict(re.findall(r"^([A-Z]+)\n(.*?)(?=^[A-Z]+\n|\Z)", result.stdout, re.M | re.S))
+        for result in results
+    ]
+
+    # Apart from the shares, the equilibrium's section only gains the lines about 0%.
+    before, after = shares_in(plain["EQUILIBRIUM"]), shares_in(rounded["EQUILIBRIUM"])
+    check_in_multiples(after, before, multiple)
+    lost = [each for each in sorted(before) if Fraction(before[each]) > 0 and after[each] == "0"]
+    lines = "".join(f"F{each} is worth playing, but its share rounds to 0%.\n" for each in lost)
+    share = r"(?m)^(F\d+|Total) +[\d.]+%"
+    assert re.sub(share, r"\1", rounded["EQUILIBRIUM"]).split() == (
+        re.sub(share, r"\1", plain["EQUILIBRIUM"] + lines).split()
+    )
+
+    # The same factions are outclassed, each by a blend that's ahead as it's printed.
+    check_outclassed(rounded["OUTCLASSED"], rates)
+    usual, blends = [
+        dict(re.findall(r"(F\d+): outclassed by (.*)", each["OUTCLASSED"]))
+        for each in (plain, rounded)
+    ]
+    assert list(blends) == list(usual)
+    assert all(share > 0 for text in blends.values() for share in read_mix(text).values())
+    finer = [
+        faction
+        for faction, text in blends.items()
+        if any(share % multiple for share in read_mix(text).values())
+    ]
+    assert all(blends[faction] == usual[faction] for faction in finer)
+
+    # The same changes are suggested, with the shares that their own reports would print.
+    usual_rows, rows = [
+        [re.split(r"  +", row) for row in re.findall(r"^F\d.*", each.get("SUGGESTIONS", ""), re.M)]
+        for each in (plain, rounded)
+    ]
+    assert [row[:3] for row in rows] == [row[:3] for row in usual_rows]
+    for faction, _, name, share in rows:
+        if name != "none":
+            after = printed_shares(tweaked(rates, read_change(name)), rounding)
+            assert share == after[int(faction[1:])] + "%"
+
+    # The ranking is the same, down to the factions in its last mix.
+    (usual_ranking, _, usual_mix), (ranking, _, mix) = [
+        each["TWEAKS"].partition("experts would play:") for each in (plain, rounded)
+    ]
+    assert ranking == usual_ranking
+    if usual_mix:
+        terms = [
+            {faction: share for share, faction in re.findall(r"([\d.]+)% (F\d+)", text)}
+            for text in (mix, usual_mix)
+        ]
+        check_in_multiples(*terms, multiple)
+    return len(finer)
+
+
 def with_tiers(a, b):
     return Decimal(rng.randint(450, 550) - 5 * (a - b)) / 10
 
@@ -221,6 +290,14 @@ assert check_suggestions(make_table(10, with_tiers), "--keep", "--limit", "100")
 for _ in range(20):
     check_suggestions(make_table(rng.randint(1, 6), with_ties))
     check_suggestions(make_table(rng.randint(1, 6), with_extremes), "--step", "25", "--limit", "100")
+
+assert check_rounded(make_table(30, with_tiers), 50, 30) > 0
+check_rounded(make_table(60, with_ties), 5, 1)
+check_rounded(make_table(20, with_tiers), 10, 0, "--suggest")
+for multiple in [1, 2, 4, 5, 10, 20, 25, 50] * 5:
+    check_rounded(make_table(rng.randint(1, 10), with_tiers), multiple, 3)
+    check_rounded(make_table(rng.randint(1, 10), with_extremes), multiple, 0)
+    check_rounded(make_table(rng.randint(1, 6), with_ties), multiple, 0, "--suggest")
 
 uneven = make_table(30, with_tiers)
 uneven[29][28] += Decimal("1e-15")
