@@ -50,6 +50,10 @@ fn find_blend(matchups: Matchups, faction: Size, round_to: Multiple? = none) -> 
 fn round_blend(exact: Mix, faction: Size, matchups: Matchups, round_to: Multiple?) -> Shares {
   require exact.weights.size == matchups.size() and faction < matchups.size()
   claim outclasses(result.mix, faction, matchups)
+  claim if round_to is some(multiple)
+      and outclasses(shares.round_to_multiples(exact, multiple).mix, faction, matchups) {
+    shares.is_in_multiples(result, exact, multiple)
+  }
 
   if round_to is some(multiple) {
     blend = shares.round_to_multiples(exact, multiple)

@@ -52,13 +52,31 @@ pub fn round_to_multiples(mix: Mix, multiple: Multiple) -> Shares {
   claim is_in_multiples(result, mix, multiple)
 
   steps = apportion(mix, Integer.from_int(100 / multiple))
-  Shares { mix: Mix(steps.weights.map(count => count.mul_int(multiple))), places: 0 }
+  var percents = List<Integer>()
+  for at, count in steps.weights {
+    invariant percents.size == at and sum_of(percents) == sum_of(steps.weights[..at]) * multiple
+    invariant every i, percent in percents { percent.value() == steps.weight(i) * multiple }
+
+    percents.push(count.mul_int(multiple))
+  }
+
+  prove steps.total.value() * multiple == 100
+  Shares { mix: Mix(percents), places: 0 }
+}
+
+// How far the faction's rounded share is below its exact one, times both totals.
+spec fn shortfall_of(faction: Int, rounded: Mix, mix: Mix) -> Int {
+  mix.weight(faction) * rounded.total.value() - rounded.weight(faction) * mix.total.value()
 }
 
 // Divides `whole` steps among the factions. It rounds every share down, and then rounds up those
 // that lost the most until no step is spare. A tie goes to the earlier faction.
 fn apportion(mix: Mix, whole: Integer) -> Mix {
   require whole.sign() > 0
+  claim result.total.value() == whole.value() and result.weights.size == mix.weights.size
+  claim every faction in 0..mix.weights.size {
+    shortfall_of(faction, result, mix).abs() < mix.total.value()
+  }
 
   var shares = List<Integer>(), shortfalls = List<Integer>(), spare = whole
   for at, weight in mix.weights {
