@@ -25,7 +25,9 @@ pub fn equilibrium_section(game: Game, found: Equilibrium, round_to: Multiple?) 
 
   claim any unicode.format_table(rows, _) returned table {
     result.contains(table) and any rounded: Shares {
-      stands_for(rounded, found.mix, round_to) and tabulates(rows, rounded, game.names)
+      stands_for(rounded, found.mix, round_to)
+        and tabulates(rows, rounded, game.names)
+        and explains_zeros(result, found.mix, rounded, game.names)
     }
   }
 
@@ -57,11 +59,41 @@ fn footnotes(game: Game, found: Equilibrium) -> Text {
   text
 }
 
+// The text ends with a line for each played faction that shows as 0, in the header's order.
+spec fn explains_zeros(text: [u8], mix: Mix, rounded: Shares, names: [Text]) -> Bool {
+  any lines: List<Text> {
+    text.ends_with(lines.join("")) and are_zero_lines(lines, mix, rounded, names, names.size)
+  }
+}
+
+// These are the lines for the first `count` factions.
+spec fn are_zero_lines(
+  lines: [Text],
+  mix: Mix,
+  rounded: Shares,
+  names: [Text],
+  count: Int,
+) -> Bool {
+  lost = range_list(0, count).filter(each => mix.weight(each) > 0 and rounded.mix.weight(each) == 0)
+  count <= names.size and lines.size == lost.size and every at, faction in lost {
+    lines[at] == names[faction] + " is worth playing, but its share rounds to 0%.\n"
+  }
+}
+
 fn rounded_away_text(game: Game, mix: Mix, rounded: Shares) -> Text {
-  mix.played()
-    .filter(faction => not rounded.mix.plays(faction))
-    .map(faction => "{game.names[faction]} is worth playing, but its share rounds to 0%.\n")
-    .join("")
+  require mix.weights.size == game.names.size
+  claim explains_zeros(result, mix, rounded, game.names)
+
+  var lines = List<Text>()
+  for faction, name in game.names {
+    invariant are_zero_lines(lines, mix, rounded, game.names, faction)
+
+    if mix.plays(faction) and not rounded.mix.plays(faction) {
+      lines.push("{name} is worth playing, but its share rounds to 0%.\n")
+    }
+  }
+
+  lines.join("")
 }
 
 // The rows are a heading, the rounded shares and a total of 100.
