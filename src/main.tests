@@ -653,3 +653,49 @@ test "--round applies to the suggestions' shares" with scenarios {
     expect_report(table, "--suggest --step 2 --top 2 --round 20", report)
   })
 }
+
+test "the mix that ends the ranking says so if it isn't the only equilibrium" with scenarios {
+  with_tool(() => {
+    table = """
+      F,A,B
+      A,-,55
+      B,45,-
+      """
+    tweaks = """
+      tweak,faction,opponent,change
+      Sharper axes,B,A,+5
+      """
+    write_file("tweaks.csv", tweaks)
+    report = """
+      EQUILIBRIUM
+
+      Worth playing: 1 of 2 factions.
+
+      Faction   Share  Wins against the mix
+      A        100.0%                 50.0%
+      B          0.0%                 45.0%
+      Total    100.0%
+
+      Shares are rounded. Win rates are against the exact mix, and are rounded down.
+
+      OUTCLASSED
+
+      B: outclassed by 100% A.
+
+      Against  B    The blend
+      A        45%  50%
+      B        50%  55%
+
+      TWEAKS
+
+      Rank  Tweaks        Worth playing  Points moved  Comes in  Drops out
+         1  Sharper axes         2 (+1)             5  B         -
+
+      With Sharper axes, experts would play:
+      50.0% A + 50.0% B
+      Other mixes are equilibria too. This is the most even one.
+
+      """
+    expect_report(table, "tweaks.csv", report)
+  })
+}
