@@ -52,27 +52,15 @@ test "the order of the factions doesn't matter, even with ties" (
   expect forward.is_unique == backward.is_unique
 }
 
-type SmallCount = Int where 1 <= it <= 4
-
-// Every way to deal up to 12 games among the factions that no faction beats, by plain arithmetic.
-// With four factions and margins of 5 or 10, every corner of the set of equilibria is among them.
-fn coarse_equilibria(table: Matchups) -> List<List<Int>> {
-  samples.deals(table.size(), 12).filter(deal => {
-    table.rates.all(rates => {
-      List.filled_by(deal.size, opponent => (rates[opponent] - 50) * deal[opponent]).sum() <= 0
-    })
-  })
-}
-
 test "a plain search finds no more even equilibrium, and agrees on whether there are others" (
-  size: SmallCount,
+  size: samples.SearchableCount,
   edges: [Edge; 21],
 ) {
   table = tied_matchups(size, edges)
   found = solve(table)
   weights = ratio(found.mix)
   var has_others = false
-  for deal in coarse_equilibria(table) {
+  for deal in samples.coarse_equilibria(table) {
     ours = weights.map(weight => weight * deal.sum())
     theirs = deal.map(games => games * weights.sum())
     if theirs == ours { continue }

@@ -1,5 +1,5 @@
 import ./matchup_file
-import ./samples
+import ./samples { Edge, SearchableCount }
 
 fn equilibrium_of(table: Str, round_to: Multiple? = none) -> Text {
   game = matchup_file.read(table) catch e { panic("{e}") }
@@ -164,6 +164,27 @@ test "with --top, a pair that isn't ranked is still named" {
     "",
     "No tweak or pair widens the set of factions worth playing.",
   ]
+}
+
+fn game_of(table: matchups.Matchups) -> Game {
+  Game { names: List.filled_by(table.size(), faction => "F{faction}"), matchups: table }
+}
+
+test "the last mix has a warning just when a plain search finds two equilibria" (
+  size: SearchableCount,
+  edges: [Edge; 21],
+) {
+  // The first faction beats all the others until the tweak, which leads to the drawn table.
+  after = samples.tied_matchups(size, edges)
+  lead = tweaks.Effect { faction: 0, opponent: none, change: 20 }
+  game = game_of(tweaks.apply(after, [lead]))
+  listed = [Tweak { name: "Nerf", effects: [tweaks.Effect { ..lead, change: -20 }] }]
+  before = equilibrium.solve(game.matchups).mix
+  text = tweaks_section(game, before, listed, ranking.rank(game.matchups, listed), none, none)
+
+  found = samples.coarse_equilibria(after).map(deal => samples.ratio(samples.mix_of(deal)))
+  expect text.ends_with("\nOther mixes are equilibria too. This is the most even one.\n")
+    == (Set.of(found).size > 1)
 }
 
 // The tweak file refuses such a tweak, but the report doesn't count on that.

@@ -56,3 +56,16 @@ pub fn deals(size: Size, most: Size) -> List<List<Int>> {
 
   all.filter(deal => deal.sum() > 0)
 }
+
+pub type SearchableCount = Int where 1 <= it <= 4
+
+// Every way to deal up to 12 games among the factions that no faction beats, by plain arithmetic.
+// With four factions and margins of 5, 10, 15 or 20, every corner of the set of equilibria is among
+// them.
+pub fn coarse_equilibria(table: Matchups) -> List<List<Int>> {
+  deals(table.size(), 12).filter(deal => {
+    table.rates.all(rates => {
+      List.filled_by(deal.size, opponent => (rates[opponent] - 50) * deal[opponent]).sum() <= 0
+    })
+  })
+}
