@@ -25,7 +25,6 @@
 9. Every suggestion is ranked exactly once, and is paired like any other tweak.
 10. `--round` never changes who is worth playing, which changes are suggested, or the order of the
     ranking.
-11. Without `--round`, every report is as it was before that option was added.
 
 ## Other rules
 - A faction is worth playing however small its share. One that only breaks even against an

@@ -299,6 +299,7 @@ test "suggestions that change the table alike are ranked once" with scenarios {
 
       With Orcs +5, experts would play:
       50.0% Elves + 50.0% Orcs
+      Other mixes are equilibria too. This is the most even one.
 
       """
     expect_suggested(table, "--suggest --share 50.0%", sections)
@@ -330,6 +331,7 @@ test "a change that takes a rate past 100% isn't suggested" with scenarios {
 
       With Orcs +6 vs Elves, experts would play:
       50.0% Elves + 50.0% Orcs
+      Other mixes are equilibria too. This is the most even one.
 
       """
     expect_suggested(table, "--suggest --step 2 --limit 8", sections)

@@ -1,6 +1,6 @@
 // Tries every tweak and every pair of tweaks, and ranks them.
 import parallel
-import ./equilibrium
+import ./equilibrium { Equilibrium }
 import ./matchups { Matchups }
 import ./mixes { Mix }
 import ./theory { count_worth_playing, is_widest_equilibrium }
@@ -9,9 +9,10 @@ import ./tweaks { Effect, OutOfRange, Tweak, is_excess, is_tweaked }
 // The positions of one or two tweaks in the designers' list.
 pub type Choice = List<Size>
 
-// `mix` is the equilibrium after the tweaks, and `playable` is how many factions it plays. `moved`
-// is the sum of the changes to all matchups, in the units of Points, which couldn't hold it.
-pub data Candidate { choice: Choice, mix: Mix, playable: Size, moved: i128 }
+// `mix` is the equilibrium after the tweaks, `is_unique` says that there's no other, and `playable`
+// is how many factions it plays. `moved` is the sum of the changes to all matchups, in the units of
+// Points, which couldn't hold it.
+pub data Candidate { choice: Choice, mix: Mix, is_unique: Bool, playable: Size, moved: i128 }
 
 // A choice whose effects add up to a win rate that can't exist.
 pub data Impossible { choice: Choice, excess: OutOfRange }
@@ -36,6 +37,7 @@ pub spec fn is_solved(candidate: Candidate, matchups: Matchups, listed: [Tweak])
   is_choice(candidate.choice, listed.size) and any tweaked: Matchups {
     is_tweaked(tweaked, matchups, effects_of(candidate.choice, listed))
       and is_widest_equilibrium(candidate.mix, tweaked)
+      and (if equilibrium.solve(tweaked) returns found { candidate.is_unique == found.is_unique })
       and candidate.playable == count_worth_playing(tweaked)
       and candidate.moved == units_between(matchups, tweaked)
   }
@@ -159,11 +161,12 @@ fn try_choice(matchups: Matchups, listed: [Tweak], choice: Choice) -> Outcome {
     return :impossible(Impossible { choice, excess })
   }
 
-  mix = equilibrium.solve(tweaked).mix
+  Equilibrium { mix, is_unique } = equilibrium.solve(tweaked)
   proof theory.widest_plays_what_is_worth_playing(mix, tweaked)
   :solved(Candidate {
     choice,
     mix,
+    is_unique,
     playable: mix.played().size,
     moved: distance(matchups, tweaked),
   })

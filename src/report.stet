@@ -17,6 +17,8 @@ import ./tweak_file
 import ./tweak_list
 import ./tweaks { Tweak }
 
+const others_too = "Other mixes are equilibria too. This is the most even one.\n"
+
 pub fn equilibrium_section(game: Game, found: Equilibrium, round_to: Multiple?) -> Text {
   proved require is_widest_equilibrium(found.mix, game.matchups)
   claim result.starts_with(
@@ -45,9 +47,7 @@ pub fn equilibrium_section(game: Game, found: Equilibrium, round_to: Multiple?) 
 
 fn footnotes(game: Game, found: Equilibrium) -> Text {
   var text = "Shares are rounded. Win rates are against the exact mix, and are rounded down.\n"
-  if not found.is_unique {
-    text += "Other mixes are equilibria too. This is the most even one.\n"
-  }
+  if not found.is_unique { text += others_too }
 
   for faction, name in game.names {
     breaks_even = found.mix.compare_wins(game.matchups, faction, matchups.even) == 0
@@ -371,7 +371,8 @@ fn not_ranked_text(game: Game, listed: [Tweak], impossible: [Impossible]) -> Tex
   text
 }
 
-// The text's last two lines are the names of the candidate's tweaks, and its mix, rounded.
+// The text ends with the names of the candidate's tweaks, its mix, rounded, and a warning just if
+// that isn't the only equilibrium.
 spec fn recommends(
   text: [u8],
   best: Candidate,
@@ -379,11 +380,12 @@ spec fn recommends(
   names: [Text],
   round_to: Multiple?,
 ) -> Bool {
+  warning = if best.is_unique { "" } else { others_too }
   any choice: Text {
     names_choice(choice, best.choice, listed) and any rounded: Shares {
       stands_for(rounded, best.mix, round_to) and any line: Text {
         spells_mix(line, rounded, best.mix, names)
-          and text.ends_with("With " + choice + ", experts would play:\n" + line + "\n")
+          and text.ends_with("With " + choice + ", experts would play:\n" + line + "\n" + warning)
       }
     }
   }
@@ -394,7 +396,8 @@ fn best_mix_text(game: Game, listed: [Tweak], best: Candidate, round_to: Multipl
   claim recommends(result, best, listed, game.names, round_to)
 
   mix = mix_text(game.names, shares.round_equilibrium(best.mix, round_to), best.mix)
-  "With {choice_text(listed, best.choice)}, experts would play:\n{mix}\n"
+  warning = if best.is_unique { "" } else { others_too }
+  "With {choice_text(listed, best.choice)}, experts would play:\n{mix}\n{warning}"
 }
 
 // Below the heading, there's a row for each candidate, in the same order.
