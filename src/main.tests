@@ -701,3 +701,65 @@ test "the mix that ends the ranking says so if it isn't the only equilibrium" wi
     expect_report(table, "tweaks.csv", report)
   })
 }
+
+test "a suggestion is marked if another equilibrium gives its faction too little" with scenarios {
+  with_tool(() => {
+    table = """
+      Faction,Elves,Orcs,Dwarves,Goblins
+      Elves,50,49,54,44
+      Orcs,51,50,48,53
+      Dwarves,46,52,50,43
+      Goblins,56,47,57,50
+      """
+    report = """
+      EQUILIBRIUM
+
+      Worth playing: 3 of 4 factions.
+
+      Faction   Share  Wins against the mix
+      Orcs      58.3%                 50.0%
+      Dwarves   25.0%                 50.0%
+      Goblins   16.7%                 50.0%
+      Elves      0.0%                 49.4%
+      Total    100.0%
+
+      Shares are rounded. Win rates are against the exact mix, and are rounded down.
+
+      OUTCLASSED
+
+      Elves: outclassed by 42% Dwarves + 58% Goblins.
+
+      Against  Elves  The blend
+      Elves    50%    51.8%
+      Orcs     49%    49.1%
+      Dwarves  54%    54.06%
+      Goblins  44%    47.06%
+
+      SUGGESTIONS
+
+      The smallest changes that give a faction at least 5%, in steps of 1 up to 6:
+
+      Faction  Kind     Change            Share
+      Elves    buff     Elves +1          37.5%
+      Elves    nerf     Dwarves -1        14.3%
+      Elves    matchup  Elves +1 vs Orcs  11.1%  *
+
+      * Another equilibrium gives the faction less than 5%.
+
+      TWEAKS
+
+      Rank  Tweaks                       Worth playing  Points moved  Comes in  Drops out
+         1  Elves +1 vs Orcs                    4 (+1)             1  Elves     -
+         2  Dwarves -1                          3 (+0)             3  Elves     Goblins
+         3  Elves +1 + Elves +1 vs Orcs         3 (+0)             4  Elves     Dwarves
+
+      These are the first 3 of 6.
+
+      With Elves +1 vs Orcs, experts would play:
+      11.1% Elves + 61.1% Orcs + 16.7% Dwarves + 11.1% Goblins
+      Other mixes are equilibria too. This is the most even one.
+
+      """
+    expect_report(table, "--suggest --step 1 --limit 6 --top 3", report)
+  })
+}
