@@ -123,6 +123,39 @@ test "in round numbers, a suggestion that works may show 0%" {
     == "A        nerf     C -1          0%"
 }
 
+fn game_of(table: matchups.Matchups) -> Game {
+  Game { names: List.filled_by(table.size(), faction => "F{faction}"), matchups: table }
+}
+
+test "a row is marked just when a plain search finds an equilibrium that's below the target" (
+  size: SearchableCount,
+  edges: [Edge; 21],
+  must_keep: Bool,
+) {
+  // The least share of a faction is often exactly 20%, 25% or 50%.
+  share = each(5, 20, 25, 50)
+  game = game_of(samples.tied_matchups(size, edges))
+  goal = Goal { share: goals.Amount(share), step: 5, limit: 10, must_keep }
+  suggested = suggestions.find_all(game.matchups, equilibrium.solve(game.matchups).mix, goal)
+  listed = tweak_list.with_suggestions(game, [], suggested)
+  text = suggestions_section(game, goal, suggested, listed, none)
+
+  var has_mark = false
+  for at, suggestion in suggested {
+    var is_doubtful = false
+    if suggestion.fix is some(fix) {
+      found = samples.coarse_equilibria(tweaks.apply(game.matchups, [fix.effect]))
+      is_doubtful = found.any(deal => 100 * deal[suggestion.faction] < share * deal.sum())
+    }
+
+    expect text.lines()[5 + at].ends_with("  *") == is_doubtful
+    has_mark = has_mark or is_doubtful
+  }
+
+  expect text.contains("\n\n* Another equilibrium gives the faction less than {share}%.\n")
+    == has_mark
+}
+
 test "says when nobody is short" {
   expect suggestions_of(",A,B\nA,,50\nB,50,\n", Goal { share: 50 })
     == "SUGGESTIONS\n\nEvery faction has at least 50%.\n"
@@ -164,10 +197,6 @@ test "with --top, a pair that isn't ranked is still named" {
     "",
     "No tweak or pair widens the set of factions worth playing.",
   ]
-}
-
-fn game_of(table: matchups.Matchups) -> Game {
-  Game { names: List.filled_by(table.size(), faction => "F{faction}"), matchups: table }
 }
 
 test "the last mix has a warning just when a plain search finds two equilibria" (
