@@ -34,7 +34,7 @@ pub fn shuts_out(witness: Mix, faction: Size, matchups: Matchups) -> Bool {
   true
 }
 
-fn is_unbeaten(mix: Mix, matchups: Matchups) -> Bool {
+pub fn is_unbeaten(mix: Mix, matchups: Matchups) -> Bool {
   claim result == is_equilibrium(mix, matchups)
 
   if mix.weights.size != matchups.size() { return false }

@@ -53,6 +53,24 @@ pub spec fn is_best_reply(faction: Int, opponents: Mix, matchups: Matchups) -> B
   }
 }
 
+// Against each faction, the opponents' lead is at least `stake` times the amount by which a mix of
+// just that faction would leave this one below the target, which is in a Rate's units.
+pub spec fn forces_share(
+  opponents: Mix,
+  stake: Int,
+  faction: Int,
+  target: Int,
+  matchups: Matchups,
+) -> Bool {
+  opponents.weights.size == matchups.rates.size
+    and stake > 0
+    and every played in 0..matchups.rates.size {
+      share = if played == faction { 2 * even.units } else { 0 }
+      opponents.wins(matchups, played) - opponents.total.value() * even.units
+        >= stake * (target - share)
+    }
+}
+
 pub proof fn widest_plays_what_is_worth_playing(mix: Mix, matchups: Matchups) {
   require is_widest_equilibrium(mix, matchups)
   claim every faction in 0..matchups.rates.size {
@@ -175,6 +193,55 @@ pub proof fn beaten_is_not_worth_playing(witness: Mix, faction: Int, matchups: M
     if is_equilibrium(other, matchups) { other.weight(faction) == 0 }
   } by {
     equilibria_tie(witness, other, matchups)
+  }
+}
+
+// The opponents would beat a mix that left the faction below the target.
+pub proof fn equilibrium_has_forced_share(
+  opponents: Mix,
+  stake: Int,
+  faction: Size,
+  target: Int,
+  mix: Mix,
+  matchups: Matchups,
+) {
+  require forces_share(opponents, stake, faction, target, matchups)
+  require is_equilibrium(mix, matchups)
+  claim 2 * even.units * mix.weight(faction) >= target * mix.total.value()
+
+  spec size = matchups.rates.size
+  wins_add_up(mix, opponents, matchups)
+  wins_at_least_half(mix, opponents, matchups, size)
+  lead_covers_shortfall(opponents, stake, faction, target, mix, matchups, size)
+  weights_add_up(mix)
+  weights_add_up(opponents)
+}
+
+proof fn lead_covers_shortfall(
+  opponents: Mix,
+  stake: Int,
+  faction: Size,
+  target: Int,
+  mix: Mix,
+  matchups: Matchups,
+  count: Int,
+) {
+  require forces_share(opponents, stake, faction, target, matchups)
+  require 0 <= count <= matchups.rates.size
+
+  spec weight = weight_of_first(mix, count)
+  spec share = if faction < count { 2 * even.units * mix.weight(faction) } else { 0 }
+  claim wins_against(opponents, mix, matchups, count)
+      - opponents.total.value() * even.units * weight
+    >= stake * (target * weight - share)
+
+  if count > 0 {
+    spec last = count - 1
+    lead_covers_shortfall(opponents, stake, faction, target, mix, matchups, last)
+    prove weight == weight_of_first(mix, last) + mix.weight(last)
+    prove wins_against(opponents, mix, matchups, count)
+      == wins_against(opponents, mix, matchups, last)
+        + mix.weight(last) * opponents.wins(matchups, last)
   }
 }
 
