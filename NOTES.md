@@ -25,6 +25,8 @@
 9. Every suggestion is ranked exactly once, and is paired like any other tweak.
 10. `--round` never changes who is worth playing, which changes are suggested, or the order of the
     ranking.
+11. A suggestion is marked exactly when some equilibrium of its changed table gives its faction less
+    than the target.
 
 ## Other rules
 - A faction is worth playing however small its share. One that only breaks even against an

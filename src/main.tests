@@ -235,7 +235,9 @@ test "with --keep, and with --top but no tweaks" with scenarios {
       Mages    matchup  none                       -
       Traders  buff     none                       -
       Traders  nerf     Raiders -2             39.5%
-      Traders  matchup  Traders +2 vs Knights   8.3%
+      Traders  matchup  Traders +2 vs Knights   8.3%  *
+
+      * Another equilibrium gives the faction less than 5%.
 
       TWEAKS
 
@@ -288,9 +290,11 @@ test "suggestions that change the table alike are ranked once" with scenarios {
       The smallest changes that give a faction at least 50%, in steps of 0.5 up to 10:
 
       Faction  Kind     Change   Share
-      Orcs     buff     Orcs +5  50.0%
-      Orcs     nerf     Orcs +5  50.0%
-      Orcs     matchup  Orcs +5  50.0%
+      Orcs     buff     Orcs +5  50.0%  *
+      Orcs     nerf     Orcs +5  50.0%  *
+      Orcs     matchup  Orcs +5  50.0%  *
+
+      * Another equilibrium gives the faction less than 50%.
 
       TWEAKS
 
@@ -316,11 +320,13 @@ test "a change that takes a rate past 100% isn't suggested" with scenarios {
 
       Faction  Kind     Change            Share
       Orcs     buff     none                  -
-      Orcs     nerf     Elves -6          50.0%
-      Orcs     matchup  Orcs +6 vs Elves  50.0%
+      Orcs     nerf     Elves -6          50.0%  *
+      Orcs     matchup  Orcs +6 vs Elves  50.0%  *
       Goblins  buff     none                  -
       Goblins  nerf     none                  -
       Goblins  matchup  none                  -
+
+      * Another equilibrium gives the faction less than 5%.
 
       TWEAKS
 

@@ -222,7 +222,8 @@ fn comparison_table(game: Game, entry: Outclassed) -> Text {
 }
 
 // The row has the faction and the kind. Then it has the name of the first tweak that makes the
-// change and the faction's rounded share after it, or else says that there's no such change.
+// change and the faction's rounded share after it, or else says that there's no such change. It
+// ends with a mark just if the suggestion is doubtful.
 spec fn shows_suggestion(
   row: [Text],
   suggestion: Suggestion,
@@ -230,7 +231,7 @@ spec fn shows_suggestion(
   game: Game,
   round_to: Multiple?,
 ) -> Bool {
-  row.size == 4
+  (if suggestion.is_doubtful { row.size == 5 and row[4] == "*" } else { row.size == 4 })
     and suggestion.faction < game.names.size
     and row[0] == game.names[suggestion.faction]
     and row[1] == suggestion.kind.name
@@ -256,9 +257,9 @@ pub fn suggestions_section(
   listed: [Tweak],
   round_to: Multiple?,
 ) -> Text {
-  // It ends with a table that has a row for each suggestion, in the same order.
+  // It ends with a table that has a row for each suggestion, in the same order, and its footnotes.
   claim suggested.is_empty() or any unicode.format_table(rows, _) returned table {
-    result.ends_with(table)
+    result.ends_with(table + suggestion_footnotes(goal, suggested))
       and rows.size == 1 + suggested.size
       and every at, suggestion in suggested {
         shows_suggestion(rows[at + 1], suggestion, listed, game, round_to)
@@ -275,7 +276,12 @@ pub fn suggestions_section(
   }
 
   table = unicode.format_table(rows, [:left, :left, :left, :right])
-  "SUGGESTIONS\n\n" + goal_text(goal) + "\n" + table
+  "SUGGESTIONS\n\n" + goal_text(goal) + "\n" + table + suggestion_footnotes(goal, suggested)
+}
+
+fn suggestion_footnotes(goal: Goal, suggested: [Suggestion]) -> Text {
+  if not suggested.any(suggestion => suggestion.is_doubtful) { return "" }
+  "\n* Another equilibrium gives the faction less than {points_text(goal.share)}%.\n"
 }
 
 fn goal_text(goal: Goal) -> Text {
@@ -292,12 +298,18 @@ fn suggestion_row(
 ) -> List<Text> {
   claim shows_suggestion(result, suggestion, listed, game, round_to)
 
-  (faction, kind) = (game.names[suggestion.faction], suggestion.kind.name)
-  fix = suggestion.fix else return [faction, kind, "none", "-"]
-  at = tweak_list.find_alike(game.matchups, listed, fix.effect)
-    else panic("every suggestion is listed")
-  share = shares.round_equilibrium(fix.mix, round_to).share_text(suggestion.faction)
-  [faction, kind, choice_text(listed, [at]), share]
+  var row: List<Text> = [game.names[suggestion.faction], suggestion.kind.name]
+  if suggestion.fix is some(fix) {
+    at = tweak_list.find_alike(game.matchups, listed, fix.effect)
+      else panic("every suggestion is listed")
+    share = shares.round_equilibrium(fix.mix, round_to).share_text(suggestion.faction)
+    row.append([choice_text(listed, [at]), share])
+  } else {
+    row.append(["none", "-"])
+  }
+
+  if suggestion.is_doubtful { row.push("*") }
+  row
 }
 
 const nothing_widens = "\nNo tweak or pair widens the set of factions worth playing.\n"

@@ -99,9 +99,11 @@ test "a suggestion's row has the first name for its change, quoted as in the ran
       The smallest changes that give a faction at least 12.5% and drive nobody out, in steps of 0.5 up to 10:
 
       Faction  Kind     Change      Share
-      B + C    buff     "B + C +2"  50.0%
-      B + C    nerf     "B + C +2"  50.0%
-      B + C    matchup  "B + C +2"  50.0%
+      B + C    buff     "B + C +2"  50.0%  *
+      B + C    nerf     "B + C +2"  50.0%  *
+      B + C    matchup  "B + C +2"  50.0%  *
+
+      * Another equilibrium gives the faction less than 12.5%.
 
       """
 }

@@ -6,6 +6,7 @@ import ./matchups { Matchups }
 import ./mixes { Mix }
 import ./theory { is_widest_equilibrium }
 import ./tweaks { Effect }
+import ./worst_case { has_short_equilibrium }
 
 // The short faction gains against all the others, or one of them loses against all the rest, or it
 // gains against one of them.
@@ -14,8 +15,9 @@ pub type Kind = buff | nerf | matchup
 // A change that works, and the equilibrium that it leads to.
 pub data Fix { effect: Effect, mix: Mix }
 
-// `fix` is none if no allowed change of this kind works for the faction.
-pub data Suggestion { faction: Size, kind: Kind, fix: Fix? }
+// `fix` is none if no allowed change of this kind works for the faction. It's doubtful if another
+// equilibrium of the changed table gives the faction less than the target.
+pub data Suggestion { faction: Size, kind: Kind, fix: Fix?, is_doubtful: Bool }
 
 // The effect leaves every rate within 0 to 100, and the changed table's equilibrium is `mix`, which
 // meets the goal for the faction.
@@ -80,6 +82,16 @@ spec fn are_wanted(wanted: [(Size, Kind)], before: Mix, goal: Goal, faction_coun
     and every at, (faction, kind) in wanted { faction == short[at / 3] and Int(kind) == at % 3 }
 }
 
+// Some equilibrium of the changed table gives the faction less than the target.
+spec fn leaves_doubt(found: Fix?, faction: Size, matchups: Matchups, goal: Goal) -> Bool {
+  fix = found else return false
+  if tweaks.apply(matchups, [fix.effect]) returns tweaked {
+    return has_short_equilibrium(faction, tweaked, goal)
+  }
+
+  false
+}
+
 pub spec fn are_suggestions(
   found: [Suggestion],
   matchups: Matchups,
@@ -89,6 +101,7 @@ pub spec fn are_suggestions(
   are_wanted(found.map(each => (each.faction, each.kind)), before, goal, matchups.rates.size)
     and every each in found {
       is_smallest(each.fix, each.faction, each.kind, matchups, goal)
+        and each.is_doubtful == leaves_doubt(each.fix, each.faction, matchups, goal)
     }
 }
 
@@ -106,11 +119,18 @@ pub fn find_all(matchups: Matchups, before: Mix, goal: Goal) -> List<Suggestion>
     wanted.append([(faction, :buff), (faction, :nerf), (faction, :matchup)])
   }
 
-  parallel.map(wanted, ((faction, kind)) => Suggestion {
-    faction,
-    kind,
-    fix: find_smallest(matchups, before, goal, faction, kind),
+  parallel.map(wanted, ((faction, kind)) => {
+    fix = find_smallest(matchups, before, goal, faction, kind)
+    Suggestion { faction, kind, fix, is_doubtful: is_doubtful(fix, faction, matchups, goal) }
   })
+}
+
+fn is_doubtful(found: Fix?, faction: Size, matchups: Matchups, goal: Goal) -> Bool {
+  claim result == leaves_doubt(found, faction, matchups, goal)
+
+  fix = found else return false
+  tweaked = tweaks.apply(matchups, [fix.effect]) catch _ { panic("a fix keeps the rates in range") }
+  worst_case.can_fall_short(faction, tweaked, goal)
 }
 
 // A larger change may fail where a smaller one works, so no size can be skipped by bisecting.

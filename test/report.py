@@ -170,11 +170,13 @@ def check_suggestions(rates, *options):
         assert Decimal(share) <= 5 if faction in short else Decimal(share) >= 5
 
     names = []
-    for faction, _, name, share in rows:
+    for faction, _, name, share, *mark in rows:
         if name == "none":
-            assert share == "-"
+            assert share == "-" and not mark
             continue
-        after = printed_shares(tweaked(rates, read_change(name)))
+        report = run(tweaked(rates, read_change(name)), []).stdout.split("\nOUTCLASSED\n")[0]
+        assert not mark or (mark == ["*"] and "Other mixes are equilibria too." in report)
+        after = shares_in(report)
         assert share == after[int(faction[1:])] + "%" and Decimal(share[:-1]) >= 5
         if "--keep" in options:
             assert all(Decimal(after[each]) > 0 for each in before if Decimal(before[each]) > 0)
@@ -234,13 +236,13 @@ def check_rounded(rates, multiple, tweak_count, *options):
     ]
     assert all(blends[faction] == usual[faction] for faction in finer)
 
-    # The same changes are suggested, with the shares that their own reports would print.
+    # The same changes are suggested and marked, with the shares that their own reports would print.
     usual_rows, rows = [
         [re.split(r"  +", row) for row in re.findall(r"^F\d.*", each.get("SUGGESTIONS", ""), re.M)]
         for each in (plain, rounded)
     ]
-    assert [row[:3] for row in rows] == [row[:3] for row in usual_rows]
-    for faction, _, name, share in rows:
+    assert [row[:3] + row[4:] for row in rows] == [row[:3] + row[4:] for row in usual_rows]
+    for faction, _, name, share, *_ in rows:
         if name != "none":
             after = printed_shares(tweaked(rates, read_change(name)), rounding)
             assert share == after[int(faction[1:])] + "%"
