@@ -769,3 +769,136 @@ test "a suggestion is marked if another equilibrium gives its faction too little
     expect_report(table, "--suggest --step 1 --limit 6 --top 3", report)
   })
 }
+
+test "with --keep, the report ends with the best that keeps everyone, even past --top"
+    with scenarios {
+  with_tool(() => {
+    table = """
+      F,A,B,C,D
+      A,-,53,53,54
+      B,47,-,49,45
+      C,47,51,-,58
+      D,46,55,42,-
+      """
+    report = """
+      EQUILIBRIUM
+
+      Worth playing: 1 of 4 factions.
+
+      Faction   Share  Wins against the mix
+      A        100.0%                 50.0%
+      B          0.0%                 47.0%
+      C          0.0%                 47.0%
+      D          0.0%                 46.0%
+      Total    100.0%
+
+      Shares are rounded. Win rates are against the exact mix, and are rounded down.
+
+      OUTCLASSED
+
+      B: outclassed by 100% A.
+
+      Against  B    The blend
+      A        47%  50%
+      B        50%  53%
+      C        49%  53%
+      D        45%  54%
+
+      SUGGESTIONS
+
+      The smallest changes that give a faction at least 5% and drive nobody out, in steps of 0.5 up to 10:
+
+      Faction  Kind     Change     Share
+      B        buff     B +3       50.0%  *
+      B        nerf     none           -
+      B        matchup  B +3 vs A  44.4%  *
+      C        buff     C +3       50.0%  *
+      C        nerf     A -3       50.0%  *
+      C        matchup  C +3 vs A  50.0%  *
+      D        buff     D +4       42.9%  *
+      D        nerf     none           -
+      D        matchup  D +4 vs A  27.3%  *
+
+      * Another equilibrium gives the faction less than 5%.
+
+      TWEAKS
+
+      Rank  Tweaks            Worth playing  Points moved  Comes in  Drops out
+         1  B +3 + B +3 vs A         3 (+2)            12  B, C, D   A
+
+      These are the first 1 of 28.
+
+      With D +4 + D +4 vs A, experts would play:
+      36.4% A + 36.3% C + 27.3% D
+
+      """
+    expect_report(table, "--suggest --keep --top 1", report)
+  })
+}
+
+test "with --keep, the report says if every tweak that widens the set drives someone out"
+    with scenarios {
+  with_tool(() => {
+    table = """
+      F,A,B,C,D
+      A,-,53,53,54
+      B,47,-,49,45
+      C,47,51,-,58
+      D,46,55,42,-
+      """
+    tweaks = """
+      tweak,faction,opponent,change
+      Rework B,B,*,+3
+      Rework B,B,A,+3
+      """
+    write_file("tweaks.csv", tweaks)
+    report = """
+      EQUILIBRIUM
+
+      Worth playing: 1 of 4 factions.
+
+      Faction   Share  Wins against the mix
+      A        100.0%                 50.0%
+      B          0.0%                 47.0%
+      C          0.0%                 47.0%
+      D          0.0%                 46.0%
+      Total    100.0%
+
+      Shares are rounded. Win rates are against the exact mix, and are rounded down.
+
+      OUTCLASSED
+
+      B: outclassed by 100% A.
+
+      Against  B    The blend
+      A        47%  50%
+      B        50%  53%
+      C        49%  53%
+      D        45%  54%
+
+      SUGGESTIONS
+
+      The smallest changes that give a faction at least 5% and drive nobody out, in steps of 0.5 up to 1:
+
+      Faction  Kind     Change  Share
+      B        buff     none        -
+      B        nerf     none        -
+      B        matchup  none        -
+      C        buff     none        -
+      C        nerf     none        -
+      C        matchup  none        -
+      D        buff     none        -
+      D        nerf     none        -
+      D        matchup  none        -
+
+      TWEAKS
+
+      Rank  Tweaks    Worth playing  Points moved  Comes in  Drops out
+         1  Rework B         3 (+2)            12  B, C, D   A
+
+      Every tweak or pair that widens the set drives a faction out.
+
+      """
+    expect_report(table, "tweaks.csv --suggest --keep --limit 1", report)
+  })
+}
