@@ -152,10 +152,11 @@ fn run(options: Options) {
       and all == proposed
   }
 
-  claim before report.tweaks_section(about, _, proposed, _, top, rounding) {
+  claim before report.tweaks_section(about, _, proposed, _, top, must_keep, rounding) {
     last matchup_file.read returned parsed
       and parsed == about
       and top == options.top
+      and must_keep == options.keep
       and rounding == options.round?.multiple
       and if options.suggest {
         last tweak_list.with_suggestions returned all and all == proposed
@@ -207,7 +208,9 @@ fn run(options: Options) {
 
   if options.suggest or options.tweaks is not none {
     ranked = ranking.rank(game.matchups, listed)
-    sections.push(report.tweaks_section(game, found.mix, listed, ranked, options.top, round_to))
+    sections.push(
+      report.tweaks_section(game, found.mix, listed, ranked, options.top, options.keep, round_to)
+    )
   }
 
   io.with_stdout(print => print(sections.join("\n"))) catch e { fail Failure.output_lost(e) }

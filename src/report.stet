@@ -12,7 +12,7 @@ import ./ranking { Candidate, Choice, Impossible, Ranking, is_ranking }
 import ./shares { Multiple, Shares, mix_text, spells_mix, stands_for }
 import ./sheet
 import ./suggestions { Suggestion }
-import ./theory { count_worth_playing, is_widest_equilibrium, outclasses }
+import ./theory { count_worth_playing, is_widest_equilibrium, is_worth_playing, outclasses }
 import ./tweak_file
 import ./tweak_list
 import ./tweaks { Tweak }
@@ -313,6 +313,43 @@ fn suggestion_row(
 }
 
 const nothing_widens = "\nNo tweak or pair widens the set of factions worth playing.\n"
+const none_keeps = "\nEvery tweak or pair that widens the set drives a faction out.\n"
+
+spec fn widens(candidate: Candidate, game: Game) -> Bool {
+  candidate.playable > count_worth_playing(game.matchups)
+}
+
+// The mix plays every faction that's worth playing with no tweaks.
+spec fn keeps_everyone(mix: Mix, game: Game) -> Bool {
+  every faction in 0..game.names.size {
+    not is_worth_playing(faction, game.matchups) or mix.weight(faction) > 0
+  }
+}
+
+spec fn is_advisable(candidate: Candidate, game: Game, must_keep: Bool) -> Bool {
+  widens(candidate, game) and (not must_keep or keeps_everyone(candidate.mix, game))
+}
+
+// The text ends with the first candidate that's advisable, or else says truly why there's none.
+spec fn ends_with_advice(
+  text: [u8],
+  game: Game,
+  listed: [Tweak],
+  candidates: [Candidate],
+  must_keep: Bool,
+  round_to: Multiple?,
+) -> Bool {
+  if every each in candidates { not widens(each, game) } { return text.ends_with(nothing_widens) }
+  if every each in candidates { not is_advisable(each, game, must_keep) } {
+    return text.ends_with(none_keeps)
+  }
+
+  any at, best in candidates {
+    is_advisable(best, game, must_keep)
+      and (every earlier in candidates[..at] { not is_advisable(earlier, game, must_keep) })
+      and recommends(text, best, listed, game.names, round_to)
+  }
+}
 
 // `before` is the equilibrium with no tweaks. With `top`, only that many are listed.
 pub fn tweaks_section(
@@ -321,6 +358,7 @@ pub fn tweaks_section(
   listed: [Tweak],
   ranked: Ranking,
   top: Int?,
+  must_keep: Bool,
   round_to: Multiple?,
 ) -> Text {
   proved require is_widest_equilibrium(before, game.matchups)
@@ -336,14 +374,13 @@ pub fn tweaks_section(
   // However few are shown, the pairs that couldn't be ranked are named.
   claim listed.is_empty() or result.contains(not_ranked_text(game, listed, ranked.impossible))
 
-  // It ends by recommending the best candidate, or else by saying truly that none would help.
-  spec playable = count_worth_playing(game.matchups)
-  claim if ranked.candidates.first() is some(best) and best.playable > playable {
-    recommends(result, best, listed, game.names, round_to)
-  }
+  // The advice comes from all the candidates, however few are shown.
+  claim listed.is_empty()
+    or ends_with_advice(result, game, listed, ranked.candidates, must_keep, round_to)
 
-  claim if not listed.is_empty() and every each in ranked.candidates { each.playable <= playable } {
-    result.ends_with(nothing_widens)
+  // A designer who asks to keep every faction is never advised to lose one.
+  claim before best_mix_text(_, _, advised, _) {
+    not must_keep or keeps_everyone(advised.mix, game)
   }
 
   proof theory.widest_plays_what_is_worth_playing(before, game.matchups)

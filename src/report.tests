@@ -167,7 +167,7 @@ fn tweaks_of(rows: Str, top: Int? = none) -> Text {
   game = matchup_file.read(",A,B\nA,,50\nB,50,\n") catch e { panic("{e}") }
   listed = tweak_file.read("tweak,faction,opponent,change\n{rows}", game) catch e { panic("{e}") }
   before = equilibrium.solve(game.matchups).mix
-  tweaks_section(game, before, listed, ranking.rank(game.matchups, listed), top, none)
+  tweaks_section(game, before, listed, ranking.rank(game.matchups, listed), top, false, none)
 }
 
 test "says which pairs aren't ranked, and when nothing helps" {
@@ -211,7 +211,8 @@ test "the last mix has a warning just when a plain search finds two equilibria" 
   game = game_of(tweaks.apply(after, [lead]))
   listed = [Tweak { name: "Nerf", effects: [tweaks.Effect { ..lead, change: -20 }] }]
   before = equilibrium.solve(game.matchups).mix
-  text = tweaks_section(game, before, listed, ranking.rank(game.matchups, listed), none, none)
+  text =
+    tweaks_section(game, before, listed, ranking.rank(game.matchups, listed), none, false, none)
 
   found = samples.coarse_equilibria(after).map(deal => samples.ratio(samples.mix_of(deal)))
   expect text.ends_with("\nOther mixes are equilibria too. This is the most even one.\n")
@@ -224,8 +225,15 @@ test "a tweak is named even if nothing at all can be ranked" {
   effect = tweaks.Effect { faction: 0, opponent: 1, change: 51 }
   listed = [Tweak { name: "Huge", effects: [effect] }]
   before = equilibrium.solve(game.matchups).mix
-  expect tweaks_section(game, before, listed, ranking.rank(game.matchups, listed), none, none)
-    .contains("With Huge, A would win 101% against B.")
+  expect tweaks_section(
+    game,
+    before,
+    listed,
+    ranking.rank(game.matchups, listed),
+    none,
+    false,
+    none,
+  ).contains("With Huge, A would win 101% against B.")
 }
 
 test "a tweak that's named like a pair can be told from that pair" {
