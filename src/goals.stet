@@ -66,5 +66,5 @@ pub fn Goal.is_met(self, faction: Size, before: Mix, after: Mix) -> Bool {
       }))
 
   if @is_short(faction, after) { return false }
-  not @must_keep or before.played().all(played => after.plays(played))
+  not @must_keep or after.keeps_all_of(before)
 }

@@ -68,7 +68,7 @@ data Options {
   share: Number?,      // the share to aim for, in percent (default 5)
   step: Number?,       // try changes of S, 2S, 3S and so on, in points (default 0.5)
   limit: Number?,      // try no change above L points (default 10)
-  keep: Bool,          // suggest only changes that drive nobody out
+  keep: Bool,          // suggest and recommend only changes that drive nobody out
 }
   where top is none or tweaks is not none or suggest, "--top needs a file of tweaks or --suggest",
     suggest or (share is none and step is none and limit is none and not keep),

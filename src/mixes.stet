@@ -33,6 +33,14 @@ pub fn Mix.plays_same_as(self, other: Mix) -> Bool {
   true
 }
 
+// It plays every faction that the other does.
+pub fn Mix.keeps_all_of(self, other: Mix) -> Bool {
+  require @weights.size == other.weights.size
+  claim result == every each in 0..@weights.size { other.weight(each) == 0 or @weight(each) > 0 }
+
+  other.played().all(faction => @plays(faction))
+}
+
 // The factions that have a share, in the table's order.
 pub fn Mix.played(self) -> List<Size> {
   claim result == range_list(0, @weights.size).filter(faction => @weight(faction) > 0)

@@ -379,11 +379,8 @@ pub fn tweaks_section(
     or ends_with_advice(result, game, listed, ranked.candidates, must_keep, round_to)
 
   // A designer who asks to keep every faction is never advised to lose one.
-  claim before best_mix_text(_, _, advised, _) {
-    not must_keep or keeps_everyone(advised.mix, game)
-  }
+  claim before best_mix_text(_, _, best, _) { not must_keep or keeps_everyone(best.mix, game) }
 
-  proof theory.widest_plays_what_is_worth_playing(before, game.matchups)
   if listed.is_empty() { return "TWEAKS\n\nNo tweaks are listed.\n" }
   shown = ranked.candidates.first_items(top else ranked.candidates.size)
   rows = ranking_rows(game, before, listed, shown)
@@ -395,14 +392,35 @@ pub fn tweaks_section(
   spec start = text.size
   not_ranked = not_ranked_text(game, listed, ranked.impossible)
   text += not_ranked
-  if ranked.candidates.first() is some(best) and best.playable > before.played().size {
-    text += "\n" + best_mix_text(game, listed, best, round_to)
-  } else {
-    text += nothing_widens
-  }
-
+  text += advice_text(game, before, listed, ranked.candidates, must_keep, round_to)
   prove appears_at(text, not_ranked, start)
   text
+}
+
+fn advice_text(
+  game: Game,
+  before: Mix,
+  listed: [Tweak],
+  candidates: [Candidate],
+  must_keep: Bool,
+  round_to: Multiple?,
+) -> Text {
+  proved require is_widest_equilibrium(before, game.matchups)
+  proved require every candidate in candidates { ranking.is_choice(candidate.choice, listed.size) }
+  claim ends_with_advice(result, game, listed, candidates, must_keep, round_to)
+
+  proof theory.widest_plays_what_is_worth_playing(before, game.matchups)
+  playable = before.played().size
+  if candidates.all(candidate => candidate.playable <= playable) { return nothing_widens }
+  for at, candidate in candidates {
+    invariant every earlier in candidates[..at] { not is_advisable(earlier, game, must_keep) }
+
+    if candidate.playable > playable and (not must_keep or candidate.mix.keeps_all_of(before)) {
+      return "\n" + best_mix_text(game, listed, candidate, round_to)
+    }
+  }
+
+  none_keeps
 }
 
 fn not_ranked_text(game: Game, listed: [Tweak], impossible: [Impossible]) -> Text {

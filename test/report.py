@@ -154,6 +154,20 @@ def read_change(name):
     return [(int(faction), int(opponent) if opponent else "*", Decimal(change))]
 
 
+def check_keeping_advice(ranking, playable):
+    rows = [re.split(r"  +", row) for row in re.findall(r"^ *\d+  (F.*)", ranking, re.M)]
+    wider = [row for row in rows if int(row[1].split()[0]) > len(playable)]
+    keeping = [names for names, _, _, _, drops_out in wider if drops_out == "-"]
+    ending = ranking.rpartition("\n\n")[2].splitlines()
+    if keeping:
+        assert ending[0] == f"With {keeping[0]}, experts would play:"
+        assert playable < set(read_mix(ending[1]))
+    elif wider:
+        assert ending == ["Every tweak or pair that widens the set drives a faction out."]
+    else:
+        assert ending == ["No tweak or pair widens the set of factions worth playing."]
+
+
 def check_suggestions(rates, *options):
     """Follows each suggestion as a designer would, by editing the table and running again. Returns
     how many there are. The target is 5%."""
@@ -186,6 +200,9 @@ def check_suggestions(rates, *options):
     # They're ranked just as they would be if the designer had listed them.
     by_hand = run(rates, [read_change(name) for name in names]).stdout.split("\nTWEAKS\n")[1]
     renamed = re.sub(r"T(\d+)", lambda match: names[int(match[1])], by_hand)
+    if "--keep" in options and names:
+        check_keeping_advice(ranking, {each for each in before if Decimal(before[each]) > 0})
+        ranking, renamed = [text.rpartition("\n\n")[0] for text in (ranking, renamed)]
     assert [line.split() for line in ranking.splitlines()] == [
         line.split() for line in renamed.splitlines()
     ]
@@ -292,6 +309,7 @@ assert check_suggestions(make_table(10, with_tiers), "--keep", "--limit", "100")
 for _ in range(20):
     check_suggestions(make_table(rng.randint(1, 6), with_ties))
     check_suggestions(make_table(rng.randint(1, 6), with_extremes), "--step", "25", "--limit", "100")
+    check_suggestions(make_table(rng.randint(1, 6), with_tiers), "--keep")
 
 assert check_rounded(make_table(30, with_tiers), 50, 30) > 0
 check_rounded(make_table(60, with_ties), 5, 1)
