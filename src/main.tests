@@ -902,3 +902,51 @@ test "with --keep, the report says if every tweak that widens the set drives som
     expect_report(table, "tweaks.csv --suggest --keep --limit 1", report)
   })
 }
+
+test "direction marks in names and numbers are ignored, and never printed" with scenarios {
+  with_tool(() => {
+    table = """
+      F,Elves\u{200e},\u{202b}Orcs\u{202c},Dwarves
+      \u{200f}Elves,-,49,40
+      Orcs,51,-,60\u{61c}
+      \u{2067}Dwarves\u{2069},60,40,-
+      """
+    tweaks = """
+      tweak,faction,opponent,change
+      Blunter \u{200f}axes,Orcs\u{200f},Elves,\u{200e}-3
+      """
+    write_file("tweaks.csv", tweaks)
+    report = """
+      EQUILIBRIUM
+
+      Worth playing: 1 of 3 factions.
+
+      Faction   Share  Wins against the mix
+      Orcs     100.0%                 50.0%
+      Elves      0.0%                 49.0%
+      Dwarves    0.0%                 40.0%
+      Total    100.0%
+
+      Shares are rounded. Win rates are against the exact mix, and are rounded down.
+
+      OUTCLASSED
+
+      Elves: outclassed by 100% Orcs.
+
+      Against  Elves  The blend
+      Elves    50%    51%
+      Orcs     49%    50%
+      Dwarves  40%    60%
+
+      TWEAKS
+
+      Rank  Tweaks        Worth playing  Points moved  Comes in        Drops out
+         1  Blunter axes         3 (+2)             3  Elves, Dwarves  -
+
+      With Blunter axes, experts would play:
+      45.5% Elves + 45.4% Orcs + 9.1% Dwarves
+
+      """
+    expect_report(table, "tweaks.csv", report)
+  })
+}
