@@ -75,3 +75,31 @@ test "a header that has no commas is blamed, whatever the rows hold" (rows: List
   expect problems_in("tweak{separator}faction\n" + lines.join("\n"))
     == ["line 1: expected a header with commas between its cells"]
 }
+
+const marks_text =
+  "\u{61c}\u{200e}\u{200f}\u{202a}\u{202b}\u{202c}\u{202d}\u{202e}\u{2066}\u{2067}\u{2068}\u{2069}"
+
+test "a file reads the same wherever it has direction marks" (more: List<(u8, u8)>) {
+  // Either file may have a byte-order mark, quotes, spaces, a blank row and CR LF.
+  text = "\u{feff}\"F\", \"A \"\"B\"\"\" ,*\r\n\r\n, ,\r\nC d, -5.5 % ,-\r\n"
+  (marks, plain) = (marks_text.char_list(), text.char_list())
+  var pieces = plain.map(char => "{char}") + [""]
+  for (at, mark) in more {
+    edit piece = pieces[Int(at) % (plain.size + 1)]
+    piece = "{marks[Int(mark) % marks.size]}{piece}"
+  }
+
+  expect read(pieces.join("")) == read(text)
+}
+
+test "in a name, just the direction marks are dropped, and the controls refused" {
+  for code in 0..0x2100 {
+    char = Char.of(u32(code)) else panic("it's below the surrogates")
+    if char == '"' { continue }
+    (header, _) = read("F,\"A{char}B\"\n")
+    name = header.name(1) catch _ { "refused" }
+    is_control = code < 0x20 or 0x7f <= code <= 0x9f or code == 0x2028 or code == 0x2029
+    kept = if marks_text.contains("{char}") { "AB" } else { "A{char}B" }
+    expect name == if is_control { "refused" } else { kept }
+  }
+}
