@@ -41,6 +41,8 @@
 - Names match whatever their case, the kind or number of spaces between their words, and any invisible
   characters. Spaces around a cell are dropped. A name can't be blank or hold a control character, and
   a faction can't be called `*`.
+- The direction marks that both files may have aren't control characters. An option's number is still
+  refused if it has one.
 - The table's rows may come in any order, its first cell is ignored, and so are rows of empty cells.
 - A number may end in `%` or have an exponent, as in `5e1`. One with a digit other than 0 after its
   15th decimal place is refused, not rounded.

@@ -18,7 +18,9 @@ pub fn Row.refusal(self, problem: Str) -> Refusal { refusal("line {@line}: {prob
 // Returns the first row and the rest, with every cell trimmed. Rows of empty cells, which
 // spreadsheets leave behind, are dropped. Every other row has to be as long as the first.
 pub fn read(text: Str) -> (Row, List<Row>) {
-  strict = csv.repair(text, ',', csv.Leniency { trim_around_quotes: true })
+  // The marks go first, since one can be outside a cell's quotes.
+  unmarked = unicode.split_where(text, char => is_direction_mark(char)).join("")
+  strict = csv.repair(unmarked, ',', csv.Leniency { trim_around_quotes: true })
   var reader = csv.reader(strict, ','), rows = List<Row>()
   while reader.next() catch e { fail refusal("line {e.line}: {e.kind.message()}") } {
     cells = reader.row.map(cell => Text(unicode.trim(cell)))
@@ -38,6 +40,11 @@ pub fn read(text: Str) -> (Row, List<Row>) {
   }
 
   (header, rows)
+}
+
+// Text that's pasted from Hebrew or Arabic often has these, and they can't be seen.
+fn is_direction_mark(char: Char) -> Bool {
+  Int(char) is 0x61c | 0x200e | 0x200f | 0x202a..=0x202e | 0x2066..=0x2069
 }
 
 // Returns the name in this column, which is then safe to print.
