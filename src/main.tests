@@ -950,3 +950,104 @@ test "direction marks in names and numbers are ignored, and never printed" with 
     expect_report(table, "tweaks.csv", report)
   })
 }
+
+test "the report says why a suggestion that works shows 0%" with scenarios {
+  with_tool(() => {
+    report = """
+      EQUILIBRIUM
+
+      Worth playing: 3 of 4 factions.
+
+      Faction  Share  Wins against the mix
+      Knights    50%                 50.0%
+      Mages      50%                 50.0%
+      Raiders     0%                 50.0%
+      Swarm       0%                 48.6%
+      Total     100%
+
+      Shares are rounded. Win rates are against the exact mix, and are rounded down.
+      Raiders is worth playing, but its share rounds to 0%.
+
+      OUTCLASSED
+
+      Swarm: outclassed by 23% Knights + 60% Raiders + 17% Mages.
+
+      Against  Swarm  The blend
+      Knights  44%    45.36%
+      Raiders  49%    50.26%
+      Mages    54%    55.36%
+      Swarm    50%    51.3%
+
+      SUGGESTIONS
+
+      The smallest changes that give a faction at least 5% and drive nobody out, in steps of 0.5 up to 10:
+
+      Faction  Kind     Change             Share
+      Swarm    buff     none                   -
+      Swarm    nerf     none                   -
+      Swarm    matchup  Swarm +4 vs Mages     0%  *
+
+      * Another equilibrium gives the faction less than 5%.
+      Shares are rounded. Before rounding, each is at least 5%.
+
+      TWEAKS
+
+      Rank  Tweaks             Worth playing  Points moved  Comes in  Drops out
+         1  Swarm +4 vs Mages         4 (+1)             4  Swarm     -
+
+      With Swarm +4 vs Mages, experts would play:
+      50% Knights + 0% Raiders + 50% Mages + 0% Swarm
+      Other mixes are equilibria too. This is the most even one.
+
+      """
+    expect_report(four_factions, "--suggest --keep --top 2 --round 50", report)
+  })
+}
+
+test "without --round too, it says why a share shows below the target" with scenarios {
+  with_tool(() => {
+    table = """
+      Faction,Elves,Orcs,Dwarves
+      Elves,50,70,30
+      Orcs,30,50,51
+      Dwarves,70,49,50
+      """
+    report = """
+      EQUILIBRIUM
+
+      Worth playing: 3 of 3 factions.
+
+      Faction   Share  Wins against the mix
+      Orcs      48.8%                 50.0%
+      Dwarves   48.8%                 50.0%
+      Elves      2.4%                 50.0%
+      Total    100.0%
+
+      Shares are rounded. Win rates are against the exact mix, and are rounded down.
+
+      OUTCLASSED
+
+      No faction is outclassed by a blend of the others.
+
+      SUGGESTIONS
+
+      The smallest changes that give a faction at least 7.31%, in steps of 0.5 up to 3:
+
+      Faction  Kind     Change      Share
+      Elves    buff     none            -
+      Elves    nerf     Dwarves -2   7.3%
+      Elves    matchup  none            -
+
+      Shares are rounded. Before rounding, each is at least 7.31%.
+
+      TWEAKS
+
+      Rank  Tweaks      Worth playing  Points moved  Comes in  Drops out
+         1  Dwarves -2         3 (+0)             4  -         -
+
+      No tweak or pair widens the set of factions worth playing.
+
+      """
+    expect_report(table, "--suggest --share 7.31 --limit 3", report)
+  })
+}
