@@ -158,6 +158,34 @@ test "a row is marked just when a plain search finds an equilibrium that's below
     == has_mark
 }
 
+test "the section explains rounding just when a reader finds a share below the target" (
+  size: SearchableCount,
+  edges: [Edge; 21],
+) {
+  // A third is common, and shows as 33.3% or 33.4%.
+  (target, round_to): (goals.Amount, Multiple?) = (each(5, 33.3, 33.33, 50), each(none, 10, 50))
+  game = game_of(samples.tied_matchups(size, edges))
+  goal = Goal { share: target, step: 5 }
+  suggested = suggestions.find_all(game.matchups, equilibrium.solve(game.matchups).mix, goal)
+  if suggested.is_empty() { return }
+  listed = tweak_list.with_suggestions(game, [], suggested)
+  lines = suggestions_section(game, goal, suggested, listed, round_to).lines()
+
+  rows = lines[5..5 + suggested.size]
+  printed = rows.join(" ").words().filter_map(word => Points.read(try word.strip_suffix("%")))
+  var notes = List<Text>()
+  if rows.any(row => row.ends_with("*")) {
+    notes.push("* Another equilibrium gives the faction less than {points_text(target)}%.")
+  }
+
+  if printed.any(share => share < target) {
+    notes.push("Shares are rounded. Before rounding, each is at least {points_text(target)}%.")
+  }
+
+  if not notes.is_empty() { notes.insert(0, "") }
+  expect lines[5 + rows.size..].map(line => Text(line)) == notes
+}
+
 test "says when nobody is short" {
   expect suggestions_of(",A,B\nA,,50\nB,50,\n", Goal { share: 50 })
     == "SUGGESTIONS\n\nEvery faction has at least 50%.\n"
