@@ -64,8 +64,7 @@
 - In the ranking, a name that could be misread is in quotes: a tweak such as `"A + B"`, a faction such
   as `"Orcs, Wild"`, `"-"`, and any that begins with a quote.
 - A faction is short if its unrounded share of the most even equilibrium is below the target, even if
-  it's worth playing, or its share is printed as the target. So with `--round`, a suggestion that works
-  may show a share below the target, or 0%.
+  it's worth playing, or its share is printed as the target.
 - A change that would take a rate outside 0 to 100 doesn't work. Between working changes of equal size,
   the short faction's greater unrounded share wins, and then the other faction that's earlier in the
   header.

@@ -259,7 +259,7 @@ pub fn suggestions_section(
 ) -> Text {
   // It ends with a table that has a row for each suggestion, in the same order, and its footnotes.
   claim suggested.is_empty() or any unicode.format_table(rows, _) returned table {
-    result.ends_with(table + suggestion_footnotes(goal, suggested))
+    result.ends_with(table + suggestion_footnotes(goal, suggested, round_to))
       and rows.size == 1 + suggested.size
       and every at, suggestion in suggested {
         shows_suggestion(rows[at + 1], suggestion, listed, game, round_to)
@@ -276,12 +276,31 @@ pub fn suggestions_section(
   }
 
   table = unicode.format_table(rows, [:left, :left, :left, :right])
-  "SUGGESTIONS\n\n" + goal_text(goal) + "\n" + table + suggestion_footnotes(goal, suggested)
+  "SUGGESTIONS\n\n"
+    + goal_text(goal)
+    + "\n"
+    + table
+    + suggestion_footnotes(goal, suggested, round_to)
 }
 
-fn suggestion_footnotes(goal: Goal, suggested: [Suggestion]) -> Text {
-  if not suggested.any(suggestion => suggestion.is_doubtful) { return "" }
-  "\n* Another equilibrium gives the faction less than {points_text(goal.share)}%.\n"
+fn suggestion_footnotes(goal: Goal, suggested: [Suggestion], round_to: Multiple?) -> Text {
+  target = points_text(goal.share)
+  var text = ""
+  if suggested.any(suggestion => suggestion.is_doubtful) {
+    text += "* Another equilibrium gives the faction less than {target}%.\n"
+  }
+
+  if suggested.any(suggestion => looks_short(suggestion, goal, round_to)) {
+    text += "Shares are rounded. Before rounding, each is at least {target}%.\n"
+  }
+
+  if text.is_empty() { "" } else { "\n" + text }
+}
+
+// The share that's printed in the suggestion's row is below the target.
+fn looks_short(suggestion: Suggestion, goal: Goal, round_to: Multiple?) -> Bool {
+  fix = suggestion.fix else return false
+  goal.is_short(suggestion.faction, shares.round_equilibrium(fix.mix, round_to).mix)
 }
 
 fn goal_text(goal: Goal) -> Text {
