@@ -1051,3 +1051,14 @@ test "without --round too, it says why a share shows below the target" with scen
     expect_report(table, "--suggest --share 7.31 --limit 3", report)
   })
 }
+
+test "the smallest step with a large limit is refused for its sizes" with scenarios {
+  with_tool(() => {
+    for limit in [72, 73, 100] {
+      expect run_on_pair("--suggest --step 0.000000000000001 --limit {limit}") == CommandResult {
+        exit_code: 2,
+        stderr: "balance: --step and --limit must allow from 1 to 200 sizes (see --help)\n",
+      }
+    }
+  })
+}
