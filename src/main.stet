@@ -235,8 +235,15 @@ fn report_failure(failure: Failure) -> u8 {
   }
 }
 
+fn read_options() -> Options {
+  // This covers reading each option's number, and testing the rules between them.
+  claim never panics
+
+  cli.read<Options>("balance")
+}
+
 fn main() -> u8 {
-  options = cli.read<Options>("balance") catch e { return cli.report(e) }
+  options = read_options() catch e { return cli.report(e) }
   run(options) catch failure { return report_failure(failure) }
   0
 }
