@@ -28,6 +28,7 @@
 11. A suggestion is marked exactly when some equilibrium of its changed table gives its faction less
     than the target.
 12. With `--keep`, the mix that ends the report plays every faction that was worth playing.
+13. Options that break their rules exit with 2, and never crash it.
 
 ## Other rules
 - A faction is worth playing however small its share. One that only breaks even against an

@@ -25,7 +25,8 @@ pub spec fn drives_nobody_out(before: Matchups, after: Matchups) -> Bool {
   }
 }
 
-pub fn Goal.size_count(self) -> Size { @limit.units / @step.units }
+// With the smallest step, this can be more than a Size holds.
+pub fn Goal.size_count(self) -> Int { @limit.units / @step.units }
 
 // The allowed sizes, from the smallest.
 pub fn Goal.sizes(self) -> List<Amount> {
