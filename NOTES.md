@@ -1,11 +1,7 @@
 # Notes
 
 ## Open questions about the spec
-- **What should `--round` print for a blend that rounding would spoil?** The ticket rounds every blend,
-  but SPEC.md and rule 4 need the printed blend to do better against every opponent. With `--round 50`,
-  34% A + 33% B + 33% C would become 50% A + 50% B, which may lose. The rule is kept: the faction is
-  still listed, and just that blend is printed as it is without `--round`. No other blend in multiples
-  of N is looked for, and the report has no sentence about it.
+None.
 
 ## Rules that must always hold
 1. A table whose opposing win rates don't add up to exactly 100% is refused, and no other is refused
@@ -42,8 +38,7 @@
 - Names match whatever their case, the kind or number of spaces between their words, and any invisible
   characters. Spaces around a cell are dropped. A name can't be blank or hold a control character, and
   a faction can't be called `*`.
-- The direction marks that both files may have aren't control characters. An option's number is still
-  refused if it has one.
+- Direction marks are only dropped from the files. An option's number that has one is refused.
 - The table's rows may come in any order, its first cell is ignored, and so are rows of empty cells.
 - A number may end in `%` or have an exponent, as in `5e1`. One with a digit other than 0 after its
   15th decimal place is refused, not rounded.
@@ -56,7 +51,9 @@
 - With `--round`, the equilibrium's rows still go by the exact shares, and its win rates are against the
   exact mix. The lines about factions that round to 0% come last, in the header's order. The rates below
   a blend are those of the shares that are printed.
-- The blend that's shown is the one whose smallest lead is greatest, before rounding.
+- The blend that's shown is the one whose smallest lead is greatest, before rounding. If `--round N`
+  would cost it its lead, no other blend in multiples of N is looked for, and the report has no sentence
+  about its finer shares.
 - A tweak that names a matchup twice, from either side, or has two `*` rows for a faction, is refused.
   A `*` row adds to the tweak's other rows.
 - Rates are never capped. A tweak that takes one outside 0 to 100 is refused, and a pair that does is
@@ -69,6 +66,8 @@
 - A change that would take a rate outside 0 to 100 doesn't work. Between working changes of equal size,
   the short faction's greater unrounded share wins, and then the other faction that's earlier in the
   header.
+- A suggestion works or not by the most even equilibrium, so one that's marked `*` is still suggested,
+  and no larger change is looked for. With `--keep`, a faction is kept if any equilibrium plays it.
 - Suggestions are listed after the designer's tweaks, in the order of their rows.
 - If a suggestion that's added has a name that matches another tweak's, there's no report, and the
   exit code is 1.
