@@ -271,16 +271,17 @@ pub fn suggestions_section(
   }
 
   var rows: List<List<Text>> = [["Faction", "Kind", "Change", "Share"]]
-  for suggestion in suggested {
+  for done, suggestion in suggested {
+    invariant rows.size == 1 + done and every at, earlier in suggested[..done] {
+      shows_suggestion(rows[at + 1], earlier, listed, game, round_to)
+    }
+
     rows.push(suggestion_row(game, suggestion, listed, round_to))
   }
 
   table = unicode.format_table(rows, [:left, :left, :left, :right])
-  "SUGGESTIONS\n\n"
-    + goal_text(goal)
-    + "\n"
-    + table
-    + suggestion_footnotes(goal, suggested, round_to)
+  heading = "SUGGESTIONS\n\n{goal_text(goal)}\n"
+  heading + table + suggestion_footnotes(goal, suggested, round_to)
 }
 
 fn suggestion_footnotes(goal: Goal, suggested: [Suggestion], round_to: Multiple?) -> Text {
