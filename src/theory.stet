@@ -214,7 +214,6 @@ pub proof fn equilibrium_has_forced_share(
   wins_at_least_half(mix, opponents, matchups, size)
   lead_covers_shortfall(opponents, stake, faction, target, mix, matchups, size)
   weights_add_up(mix)
-  weights_add_up(opponents)
 }
 
 proof fn lead_covers_shortfall(
