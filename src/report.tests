@@ -1,8 +1,7 @@
-import ./matchup_file
-import ./samples { Edge, SearchableCount }
+import ./samples { Edge, SearchableCount, game_of, read_game, read_tweaks, suggest }
 
 fn equilibrium_of(table: Str, round_to: Multiple? = none) -> Text {
-  game = matchup_file.read(table) catch e { panic("{e}") }
+  game = read_game(table)
   equilibrium_section(game, equilibrium.solve(game.matchups), round_to)
 }
 
@@ -62,7 +61,7 @@ test "in round numbers, the rows keep their order, and the lines about 0% come l
 }
 
 test "an outclassed faction comes with its blend, and the exact rates of both" {
-  game = matchup_file.read(",A,B,C,D\nA,,70,30,70\nB,30,,70,45\nC,70,30,,58\nD,30,55,42,\n")
+  game = read_game(",A,B,C,D\nA,,70,30,70\nB,30,,70,45\nC,70,30,,58\nD,30,55,42,\n")
   outclassed = outclassing.find_all(game.matchups, equilibrium.solve(game.matchups).mix, none)
   expect outclassed_section(game, outclassed) == """
     OUTCLASSED
@@ -79,15 +78,14 @@ test "an outclassed faction comes with its blend, and the exact rates of both" {
 }
 
 test "says when no faction is outclassed" {
-  game = matchup_file.read(",A,B\nA,,50\nB,50,\n")
+  game = read_game(",A,B\nA,,50\nB,50,\n")
   expect outclassed_section(game, [])
     .ends_with("No faction is outclassed by a blend of the others.\n")
 }
 
 fn suggestions_of(table: Str, goal: Goal, round_to: Multiple? = none) -> Text {
-  game = matchup_file.read(table) catch e { panic("{e}") }
-  suggested = suggestions.find_all(game.matchups, equilibrium.solve(game.matchups).mix, goal)
-  listed = tweak_list.with_suggestions(game, [], suggested) catch e { panic("{e}") }
+  game = read_game(table)
+  (suggested, listed) = suggest(game, goal)
   suggestions_section(game, goal, suggested, listed, round_to)
 }
 
@@ -125,10 +123,6 @@ test "in round numbers, a suggestion that works may show 0%" {
     == "A        nerf     C -1          0%"
 }
 
-fn game_of(table: matchups.Matchups) -> Game {
-  Game { names: List.filled_by(table.size(), faction => "F{faction}"), matchups: table }
-}
-
 test "a row is marked just when a plain search finds an equilibrium that's below the target" (
   size: SearchableCount,
   edges: [Edge; 21],
@@ -138,8 +132,7 @@ test "a row is marked just when a plain search finds an equilibrium that's below
   share = each(5, 20, 25, 50)
   game = game_of(samples.tied_matchups(size, edges))
   goal = Goal { share: goals.Amount(share), step: 5, limit: 10, must_keep }
-  suggested = suggestions.find_all(game.matchups, equilibrium.solve(game.matchups).mix, goal)
-  listed = tweak_list.with_suggestions(game, [], suggested)
+  (suggested, listed) = suggest(game, goal)
   text = suggestions_section(game, goal, suggested, listed, none)
 
   var has_mark = false
@@ -166,9 +159,8 @@ test "the section explains rounding just when a reader finds a share below the t
   (target, round_to): (goals.Amount, Multiple?) = (each(5, 33.3, 33.33, 50), each(none, 10, 50))
   game = game_of(samples.tied_matchups(size, edges))
   goal = Goal { share: target, step: 5 }
-  suggested = suggestions.find_all(game.matchups, equilibrium.solve(game.matchups).mix, goal)
+  (suggested, listed) = suggest(game, goal)
   if suggested.is_empty() { return }
-  listed = tweak_list.with_suggestions(game, [], suggested)
   lines = suggestions_section(game, goal, suggested, listed, round_to).lines()
 
   rows = lines[5..5 + suggested.size]
@@ -192,8 +184,8 @@ test "says when nobody is short" {
 }
 
 fn tweaks_of(rows: Str, top: Int? = none) -> Text {
-  game = matchup_file.read(",A,B\nA,,50\nB,50,\n") catch e { panic("{e}") }
-  listed = tweak_file.read("tweak,faction,opponent,change\n{rows}", game) catch e { panic("{e}") }
+  game = read_game(",A,B\nA,,50\nB,50,\n")
+  listed = read_tweaks(game, rows)
   before = equilibrium.solve(game.matchups).mix
   tweaks_section(game, before, listed, ranking.rank(game.matchups, listed), top, false, none)
 }
@@ -249,7 +241,7 @@ test "the last mix has a warning just when a plain search finds two equilibria" 
 
 // The tweak file refuses such a tweak, but the report doesn't count on that.
 test "a tweak is named even if nothing at all can be ranked" {
-  game = matchup_file.read(",A,B\nA,,50\nB,50,\n")
+  game = read_game(",A,B\nA,,50\nB,50,\n")
   effect = tweaks.Effect { faction: 0, opponent: 1, change: 51 }
   listed = [Tweak { name: "Huge", effects: [effect] }]
   before = equilibrium.solve(game.matchups).mix

@@ -1,12 +1,40 @@
 // Helpers that the tests of several modules share.
 import big { Integer }
+import ./equilibrium
+import ./goals { Goal }
+import ./matchup_file { Game }
 import ./matchups { Matchups, Rate }
 import ./mixes { Mix }
+import ./suggestions { Suggestion }
+import ./tweak_file
+import ./tweak_list
+import ./tweaks { Tweak }
 
 pub fn mix_of(weights: [Int]) -> Mix { Mix(weights.map(weight => Integer.from_int(weight))) }
 
 pub fn matchups_of(rates: [List<Rate>]) -> Matchups {
   Matchups.of(rates) else panic("the test's rates add up")
+}
+
+pub fn read_game(table: Str) -> Game {
+  matchup_file.read(table) catch e { panic("{e}") }
+}
+
+// The factions are called F0, F1 and so on.
+pub fn game_of(table: Matchups) -> Game {
+  Game { names: List.filled_by(table.size(), faction => "F{faction}"), matchups: table }
+}
+
+// Reads a list of tweaks that has these rows below its header.
+pub fn read_tweaks(game: Game, rows: Str) -> List<Tweak> {
+  tweak_file.read("tweak,faction,opponent,change\n{rows}", game)
+}
+
+// Returns the suggestions, and the list of tweaks that has them after the designer's own.
+pub fn suggest(game: Game, goal: Goal, own: [Tweak] = []) -> (List<Suggestion>, List<Tweak>) {
+  suggested = suggestions.find_all(game.matchups, equilibrium.solve(game.matchups).mix, goal)
+  listed = tweak_list.with_suggestions(game, own, suggested)
+  (suggested, listed)
 }
 
 // The mix's weights in lowest terms.

@@ -1,12 +1,9 @@
-fn game() -> Game {
-  matchup_file.read(",A,B,C\nA,,60,40\nB,40,,95\nC,60,5,\n") catch e { panic("{e}") }
-}
+import ./samples { read_game }
+
+fn game() -> Game { read_game(",A,B,C\nA,,60,40\nB,40,,95\nC,60,5,\n") }
 
 fn problems_in(rows: Str) -> List<Text> {
-  _ = read("tweak,faction,opponent,change\n{rows}", game()) catch refusal {
-    return refusal.problems
-  }
-
+  _ = samples.read_tweaks(game(), rows) catch refusal { return refusal.problems }
   []
 }
 
@@ -24,8 +21,8 @@ test "rows that share a name are one tweak, wherever they are" {
 }
 
 test "a no-break space in one row's name doesn't split a tweak in two" {
-  text = "tweak,faction,opponent,change\nNew points,A,B,1\nNew\u{a0}points,B,C,2\n"
-  expect read(text, game()).map(tweak => (tweak.name, tweak.effects.size)) == [("New points", 2)]
+  listed = samples.read_tweaks(game(), "New points,A,B,1\nNew\u{a0}points,B,C,2\n")
+  expect listed.map(tweak => (tweak.name, tweak.effects.size)) == [("New points", 2)]
 }
 
 test "a file without its header is refused, so that its first tweak isn't lost" {

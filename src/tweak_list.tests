@@ -1,13 +1,10 @@
-import ./equilibrium
-import ./goals { Goal }
-import ./tweak_file
+import ./samples { read_game, read_tweaks, suggest }
 
 // The names of the designer's tweaks and the suggestions, in the order that they're listed.
 fn names_listed(table: Str, rows: Str) -> List<Text> {
-  game = matchup_file.read(table) catch e { panic("{e}") }
-  own = tweak_file.read("tweak,faction,opponent,change\n{rows}", game) catch e { panic("{e}") }
-  suggested = suggestions.find_all(game.matchups, equilibrium.solve(game.matchups).mix, Goal {})
-  with_suggestions(game, own, suggested).map(tweak => tweak.name)
+  game = read_game(table)
+  (_, listed) = suggest(game, Goal {}, own: read_tweaks(game, rows))
+  listed.map(tweak => tweak.name)
 }
 
 const four = ",K,R,M,S\nK,,60,42,56\nR,40,,62,51\nM,58,38,,46\nS,44,49,54,\n"
