@@ -33,7 +33,7 @@ pub fn find_all(matchups: Matchups, equilibrium: Mix, round_to: Multiple?) -> Li
 
 // Returns a blend that outclasses the faction, or none if there's no such blend. It's the one whose
 // smallest lead is greatest, rounded.
-fn find_blend(matchups: Matchups, faction: Size, round_to: Multiple? = none) -> Shares? {
+fn find_blend(matchups: Matchups, faction: Size, round_to: Multiple?) -> Shares? {
   require faction < matchups.size()
   claim if result is some(blend) { outclasses(blend.mix, faction, matchups) }
   claim if result is none { not is_outclassed(faction, matchups) }

@@ -9,7 +9,8 @@ fn cycle_and(rates: [Rate; 3]) -> Matchups {
 
 test "a blend outclasses a faction that no single one does" {
   table = cycle_and([45, 45, 45])
-  blend = find_blend(table, 3) else panic("an equal blend wins 50% against all three")
+  blend =
+    find_blend(table, 3, round_to: none) else panic("an equal blend wins 50% against all three")
   expect ratio(blend.mix) == [34, 33, 33, 0]
   for single in [[1, 0, 0, 0], [0, 1, 0, 0], [0, 0, 1, 0]] {
     expect not does_better(mix_of(single), 3, table)
@@ -17,9 +18,9 @@ test "a blend outclasses a faction that no single one does" {
 }
 
 test "a tie against one opponent isn't enough" {
-  expect find_blend(matchups_from(3, [60, 55, 54]), 1) is not none
-  expect find_blend(matchups_from(3, [60, 55, 55]), 1) is none
-  expect find_blend(matchups_from(1, []), 0) is none
+  expect find_blend(matchups_from(3, [60, 55, 54]), 1, round_to: none) is not none
+  expect find_blend(matchups_from(3, [60, 55, 55]), 1, round_to: none) is none
+  expect find_blend(matchups_from(1, []), 0, round_to: none) is none
 }
 
 test "a faction that nobody plays isn't outclassed if it's the best answer to something" {
@@ -27,12 +28,13 @@ test "a faction that nobody plays isn't outclassed if it's the best answer to so
   table = cycle_and([71, 10, 10])
   expect not does_best_against(mix_of([1, 1, 1, 0]), 3, table)
   expect does_best_against(mix_of([1, 0, 0, 0]), 3, table)
-  expect find_blend(table, 3) is none
+  expect find_blend(table, 3, round_to: none) is none
 }
 
 test "a narrow lead gets as many places as it needs to survive rounding" {
   rate: Rate = 49.999999999999999
-  blend = find_blend(cycle_and([rate; 3]), 3) else panic("an equal blend is just ahead")
+  blend =
+    find_blend(cycle_and([rate; 3]), 3, round_to: none) else panic("an equal blend is just ahead")
   expect blend.share_text(0) == "33.333333333333334%"
 }
 
@@ -47,7 +49,7 @@ test "a blend that round numbers would leave level or behind is rounded as usual
   (rate, multiple): (Rate, Multiple) = each((48, 10), (49, 10), (40, 50), (49.999, 1))
   table = cycle_and([rate; 3])
   blend = find_blend(table, 3, round_to: multiple) else panic("an equal blend is ahead")
-  expect blend == find_blend(table, 3)
+  expect blend == find_blend(table, 3, round_to: none)
 }
 
 // If some mix of opponents suits the faction at least as well as it does any other, then no blend
@@ -100,10 +102,11 @@ fn smallest_lead(weights: [Int], table: Matchups, faction: Size) -> Int {
   leads.min() else panic("a table has a faction")
 }
 
-type SmallCount = Int where 2 <= it <= 5
+// A blend needs a faction other than the one that it outclasses.
+type BlendCount = Int where 2 <= it <= 5
 
 test "a plain search finds no blend with a greater smallest lead, and none that was missed" (
-  size: SmallCount,
+  size: BlendCount,
   edges: [Edge; 21],
 ) {
   table = tied_matchups(size, edges)

@@ -58,8 +58,8 @@ fn model_table(table: Matchups, change: Effect) -> Matchups? {
 
 type Trial { faction: Size, effect: Effect, size: Int, weights: List<Int> }
 
-// Solves every allowed change, and takes the first by the ticket's order. It shares only the solver
-// with the search.
+// Solves every allowed change, and takes the smallest that works. Between equal sizes, the greater
+// share wins, and then the earlier faction. It shares only the solver with the search.
 fn model_changes(table: Matchups, share: Int, step: Int, limit: Int, keep: Bool) -> List<Effect?> {
   before = ratio(equilibrium.solve(table).mix)
   var all = List<Effect?>()
@@ -97,7 +97,8 @@ fn Trial.comes_before(self, other: Trial) -> Bool {
   @weights[@faction] * other.weights.sum() > other.weights[@faction] * @weights.sum()
 }
 
-type SmallCount = Int where 1 <= it <= 5
+// The model is too slow for more factions than this.
+type ModelCount = Int where 1 <= it <= 5
 type Share = Int where 1 <= it <= 100
 type Step = Int where 3 <= it <= 10
 type WholeRate = Int where 0 <= it <= 100
@@ -108,7 +109,7 @@ fn expect_same_as_model(table: Matchups, share: Int, step: Int, limit: Int, must
 }
 
 test "agrees with trying every change, when ties are common" (
-  size: SmallCount,
+  size: ModelCount,
   edges: [Edge; 21],
   share: Share,
   step: Step,
@@ -118,7 +119,7 @@ test "agrees with trying every change, when ties are common" (
 }
 
 test "agrees with trying every change, when some go out of range" (
-  size: SmallCount,
+  size: ModelCount,
   rates: [WholeRate; 10],
   share: Share,
   step: Step,
