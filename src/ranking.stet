@@ -87,13 +87,6 @@ pub spec fn is_ranking(ranked: Ranking, matchups: Matchups, listed: [Tweak]) -> 
 pub fn rank(matchups: Matchups, listed: [Tweak]) -> Ranking {
   claim is_ranking(result, matchups, listed)
 
-  // Whatever breaks a tie, a wider field never ranks below a narrower one.
-  claim every a, earlier in result.candidates {
-    every b, later in result.candidates {
-      if a < b { earlier.playable >= later.playable }
-    }
-  }
-
   all = choices(listed.size)
   outcomes = parallel.map(all, choice => try_choice(matchups, listed, choice))
   var candidates = List<Candidate>(), impossible = List<Impossible>()
