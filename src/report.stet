@@ -13,7 +13,6 @@ import ./shares { Multiple, Shares, mix_text, spells_mix, stands_for }
 import ./sheet
 import ./suggestions { Suggestion }
 import ./theory { count_worth_playing, is_widest_equilibrium, is_worth_playing, outclasses }
-import ./tweak_file
 import ./tweak_list
 import ./tweaks { Tweak }
 
@@ -452,7 +451,7 @@ fn not_ranked_text(game: Game, listed: [Tweak], impossible: [Impossible]) -> Tex
   var text = "\nNot ranked, since no such win rate exists:\n"
   for entry in impossible {
     text += "With {choice_text(listed, entry.choice)}, "
-    text += "{tweak_file.describe(entry.excess, game.names)}.\n"
+    text += "{entry.excess.describe(game.names)}.\n"
   }
 
   text

@@ -1,8 +1,7 @@
 // Reads the list of tweaks, which has a row for each effect. Rows that share a name are one tweak.
 import ./matchup_file { Game }
-import ./matchups { points_text }
 import ./sheet { Row, are_distinct, is_same_name }
-import ./tweaks { Change, Effect, OutOfRange, Tweak }
+import ./tweaks { Change, Effect, Tweak }
 
 const columns: List<Text> = ["tweak", "faction", "opponent", "change"]
 
@@ -49,7 +48,7 @@ pub fn read(text: Str, game: Game) -> List<Tweak> {
   listed = read_tweaks(rows, game.names)
   for tweak in listed {
     _ = tweaks.apply(game.matchups, tweak.effects) catch excess {
-      fail sheet.refusal("with {tweak.name}, {describe(excess, game.names)}")
+      fail sheet.refusal("with {tweak.name}, {excess.describe(game.names)}")
     }
   }
 
@@ -122,10 +121,6 @@ fn read_faction(row: Row, column: Size, names: [Text]) -> Size {
 fn is_repeat(a: Effect, b: Effect) -> Bool {
   (a.faction == b.faction and a.opponent == b.opponent)
     or (a.opponent == b.faction and b.opponent == a.faction)
-}
-
-pub fn describe(excess: OutOfRange, names: [Text]) -> Text {
-  "{names[excess.faction]} would win {points_text(excess.rate)}% against {names[excess.opponent]}"
 }
 
 proof fn first_row_starts_tweak(tweak: Tweak, rows: [Row], row: Row, names: [Text]) {

@@ -1,5 +1,5 @@
 // The adjustments that designers propose, and the table that they would lead to.
-import ./matchups { Matchups, Points, Rate }
+import ./matchups { Matchups, Points, Rate, points_text }
 
 pub type Change = Points where -100 <= it <= 100
 
@@ -11,6 +11,10 @@ pub data Tweak { name: Text, effects: List<Effect> }
 
 // The faction would win more than 100% of its games against the opponent.
 pub data OutOfRange { faction: Size, opponent: Size, rate: Points }
+
+pub fn OutOfRange.describe(self, names: [Text]) -> Text {
+  "{names[@faction]} would win {points_text(@rate)}% against {names[@opponent]}"
+}
 
 // What the effect adds to the faction's rate against the opponent, in a Rate's units.
 spec fn Effect.adds(self, faction: Int, opponent: Int) -> Int {
