@@ -8,9 +8,9 @@ import ./matchups { Points, points_text }
 import ./mixes { Mix }
 import ./numerals { decimal_text, is_percentage, percent_text, percent_units }
 import ./outclassing { Outclassed, are_all_outclassed }
-import ./ranking { Candidate, Choice, Impossible, Ranking, is_ranking }
+import ./ranking { Candidate, Impossible, Ranking, is_ranking }
+import ./report/quoting { choice_text, names_choice, names_only_in }
 import ./shares { Multiple, Shares, mix_text, spells_mix, stands_for }
-import ./sheet
 import ./suggestions { Suggestion }
 import ./theory { count_worth_playing, is_widest_equilibrium, is_worth_playing, outclasses }
 import ./tweak_list
@@ -501,13 +501,6 @@ spec fn shows_candidate(row: [Text], rank: Int, candidate: Candidate, listed: [T
     and row[2].starts_with(signed_decimal(candidate.playable) + " (")
 }
 
-spec fn names_choice(text: [u8], choice: Choice, listed: [Tweak]) -> Bool {
-  if not ranking.is_choice(choice, listed.size) { return false }
-  first = list_item(listed[choice[0]].name, " + ")
-  if choice.size == 1 { return text == first }
-  text == first + " + " + list_item(listed[choice[1]].name, " + ")
-}
-
 fn ranking_rows(
   game: Game,
   before: Mix,
@@ -534,25 +527,4 @@ fn ranking_rows(
   }
 
   rows
-}
-
-fn choice_text(listed: [Tweak], choice: Choice) -> Text {
-  claim if ranking.is_choice(choice, listed.size) { names_choice(result, choice, listed) }
-
-  choice.map(at => list_item(listed[at].name, " + ")).join(" + ")
-}
-
-fn names_only_in(game: Game, mix: Mix, other: Mix) -> Text {
-  factions = mix.played().filter(faction => not other.plays(faction))
-  if factions.is_empty() { return "-" }
-  factions.map(faction => list_item(game.names[faction], ", ")).join(", ")
-}
-
-// Quotes a name as CSV does, if a list with this separator could be misread as more names or none.
-fn list_item(name: Str, separator: Str) -> Text {
-  claim result == name or result == "\"" + name.replace("\"", "\"\"") + "\""
-
-  seen = sheet.name_key(name)
-  is_confusing = seen == "-" or seen.starts_with("\"") or " {seen} ".contains(separator)
-  if is_confusing { "\"" + name.replace("\"", "\"\"") + "\"" } else { name }
 }
