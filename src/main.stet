@@ -13,6 +13,7 @@ import ./matchups { Points, points_text }
 import ./outclassing
 import ./ranking
 import ./report
+import ./report/equilibrium_section
 import ./shares { Multiple }
 import ./sheet { Refusal }
 import ./suggestions
@@ -112,7 +113,7 @@ fn run(options: Options) {
   claim if matchup_file.read failed _ { fails and io.printed() == "" }
 
   // The sections, which have claims of their own, are about what was read and asked for.
-  claim before report.equilibrium_section(about, _, rounding) {
+  claim before equilibrium_section.text(about, _, rounding) {
     last matchup_file.read returned parsed
       and parsed == about
       and rounding == options.round?.multiple
@@ -167,7 +168,7 @@ fn run(options: Options) {
 
   // They're printed as they are, and none is left out.
   claim if succeeds and not options.suggest {
-    last report.equilibrium_section returned first
+    last equilibrium_section.text returned first
       and last report.outclassed_section returned second
       and if options.tweaks is none {
         io.printed() == first + "\n" + second
@@ -178,7 +179,7 @@ fn run(options: Options) {
   }
 
   claim if succeeds and options.suggest {
-    last report.equilibrium_section returned first
+    last equilibrium_section.text returned first
       and last report.outclassed_section returned second
       and last report.suggestions_section returned third
       and last report.tweaks_section returned fourth
@@ -192,7 +193,7 @@ fn run(options: Options) {
   round_to = options.round?.multiple
   found = equilibrium.solve(game.matchups)
   var sections: List<Text> = [
-    report.equilibrium_section(game, found, round_to),
+    equilibrium_section.text(game, found, round_to),
     report.outclassed_section(game, outclassing.find_all(game.matchups, found.mix, round_to)),
   ]
 
