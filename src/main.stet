@@ -14,6 +14,7 @@ import ./outclassing
 import ./ranking
 import ./report
 import ./report/equilibrium_section
+import ./report/outclassed_section
 import ./shares { Multiple }
 import ./sheet { Refusal }
 import ./suggestions
@@ -120,7 +121,7 @@ fn run(options: Options) {
   }
 
   claim before outclassing.find_all(_, _, rounding) { rounding == options.round?.multiple }
-  claim before report.outclassed_section(about, _) {
+  claim before outclassed_section.text(about, _) {
     last matchup_file.read returned parsed and parsed == about
   }
 
@@ -169,7 +170,7 @@ fn run(options: Options) {
   // They're printed as they are, and none is left out.
   claim if succeeds and not options.suggest {
     last equilibrium_section.text returned first
-      and last report.outclassed_section returned second
+      and last outclassed_section.text returned second
       and if options.tweaks is none {
         io.printed() == first + "\n" + second
       } else {
@@ -180,7 +181,7 @@ fn run(options: Options) {
 
   claim if succeeds and options.suggest {
     last equilibrium_section.text returned first
-      and last report.outclassed_section returned second
+      and last outclassed_section.text returned second
       and last report.suggestions_section returned third
       and last report.tweaks_section returned fourth
       and io.printed() == first + "\n" + second + "\n" + third + "\n" + fourth
@@ -194,7 +195,7 @@ fn run(options: Options) {
   found = equilibrium.solve(game.matchups)
   var sections: List<Text> = [
     equilibrium_section.text(game, found, round_to),
-    report.outclassed_section(game, outclassing.find_all(game.matchups, found.mix, round_to)),
+    outclassed_section.text(game, outclassing.find_all(game.matchups, found.mix, round_to)),
   ]
 
   if options.suggest {
