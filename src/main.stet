@@ -15,6 +15,7 @@ import ./ranking
 import ./report
 import ./report/equilibrium_section
 import ./report/outclassed_section
+import ./report/suggestions_section
 import ./shares { Multiple }
 import ./sheet { Refusal }
 import ./suggestions
@@ -144,7 +145,7 @@ fn run(options: Options) {
       }
   }
 
-  claim before report.suggestions_section(about, aim, shown, proposed, rounding) {
+  claim before suggestions_section.text(about, aim, shown, proposed, rounding) {
     last matchup_file.read returned parsed
       and parsed == about
       and rounding == options.round?.multiple
@@ -182,7 +183,7 @@ fn run(options: Options) {
   claim if succeeds and options.suggest {
     last equilibrium_section.text returned first
       and last outclassed_section.text returned second
-      and last report.suggestions_section returned third
+      and last suggestions_section.text returned third
       and last report.tweaks_section returned fourth
       and io.printed() == first + "\n" + second + "\n" + third + "\n" + fourth
   }
@@ -205,7 +206,7 @@ fn run(options: Options) {
       fail Failure.name_taken(e)
     }
 
-    sections.push(report.suggestions_section(game, goal, suggested, listed, round_to))
+    sections.push(suggestions_section.text(game, goal, suggested, listed, round_to))
   }
 
   if options.suggest or options.tweaks is not none {

@@ -1,130 +1,16 @@
 // Words the results for a designer.
 import big
 import unicode
-import ./goals { Goal }
 import ./matchup_file { Game }
-import ./matchups { Points, points_text }
+import ./matchups { Points }
 import ./mixes { Mix }
-import ./numerals { decimal_text, is_percentage }
+import ./numerals { decimal_text }
 import ./ranking { Candidate, Impossible, Ranking, is_ranking }
 import ./report/equilibrium_section { others_too }
 import ./report/quoting { choice_text, names_choice, names_only_in }
 import ./shares { Multiple, Shares, mix_text, spells_mix, stands_for }
-import ./suggestions { Suggestion }
 import ./theory { count_worth_playing, is_widest_equilibrium, is_worth_playing }
-import ./tweak_list
 import ./tweaks { Tweak }
-
-// The row has the faction and the kind. Then it has the name of the first tweak that makes the
-// change and the faction's rounded share after it, or else says that there's no such change. It
-// ends with a mark just if the suggestion is doubtful.
-spec fn shows_suggestion(
-  row: [Text],
-  suggestion: Suggestion,
-  listed: [Tweak],
-  game: Game,
-  round_to: Multiple?,
-) -> Bool {
-  (if suggestion.is_doubtful { row.size == 5 and row[4] == "*" } else { row.size == 4 })
-    and suggestion.faction < game.names.size
-    and row[0] == game.names[suggestion.faction]
-    and row[1] == suggestion.kind.name
-    and if suggestion.fix is some(fix) {
-      (any at: Size {
-        tweak_list.is_first_alike(listed, at, fix.effect, game.matchups)
-          and names_choice(row[2], [at], listed)
-      })
-        and any rounded: Shares {
-          stands_for(rounded, fix.mix, round_to)
-            and is_percentage(row[3], rounded.mix.weight(suggestion.faction), rounded.places)
-        }
-    } else {
-      row[2] == "none" and row[3] == "-"
-    }
-}
-
-// `listed` has the designer's tweaks and the suggestions, and gives each change its name.
-pub fn suggestions_section(
-  game: Game,
-  goal: Goal,
-  suggested: [Suggestion],
-  listed: [Tweak],
-  round_to: Multiple?,
-) -> Text {
-  // It ends with a table that has a row for each suggestion, in the same order, and its footnotes.
-  claim suggested.is_empty() or any unicode.format_table(rows, _) returned table {
-    result.ends_with(table + suggestion_footnotes(goal, suggested, round_to))
-      and rows.size == 1 + suggested.size
-      and every at, suggestion in suggested {
-        shows_suggestion(rows[at + 1], suggestion, listed, game, round_to)
-      }
-  }
-
-  if suggested.is_empty() {
-    return "SUGGESTIONS\n\nEvery faction has at least {points_text(goal.share)}%.\n"
-  }
-
-  var rows: List<List<Text>> = [["Faction", "Kind", "Change", "Share"]]
-  for done, suggestion in suggested {
-    invariant rows.size == 1 + done and every at, earlier in suggested[..done] {
-      shows_suggestion(rows[at + 1], earlier, listed, game, round_to)
-    }
-
-    rows.push(suggestion_row(game, suggestion, listed, round_to))
-  }
-
-  table = unicode.format_table(rows, [:left, :left, :left, :right])
-  heading = "SUGGESTIONS\n\n{goal_text(goal)}\n"
-  heading + table + suggestion_footnotes(goal, suggested, round_to)
-}
-
-fn suggestion_footnotes(goal: Goal, suggested: [Suggestion], round_to: Multiple?) -> Text {
-  target = points_text(goal.share)
-  var text = ""
-  if suggested.any(suggestion => suggestion.is_doubtful) {
-    text += "* Another equilibrium gives the faction less than {target}%.\n"
-  }
-
-  if suggested.any(suggestion => looks_short(suggestion, goal, round_to)) {
-    text += "Shares are rounded. Before rounding, each is at least {target}%.\n"
-  }
-
-  if text.is_empty() { "" } else { "\n" + text }
-}
-
-// The share that's printed in the suggestion's row is below the target.
-fn looks_short(suggestion: Suggestion, goal: Goal, round_to: Multiple?) -> Bool {
-  fix = suggestion.fix else return false
-  goal.is_short(suggestion.faction, shares.round_equilibrium(fix.mix, round_to).mix)
-}
-
-fn goal_text(goal: Goal) -> Text {
-  keeping = if goal.must_keep { " and drive nobody out" } else { "" }
-  "The smallest changes that give a faction at least {points_text(goal.share)}%{keeping}, "
-    + "in steps of {points_text(goal.step)} up to {points_text(goal.limit)}:\n"
-}
-
-fn suggestion_row(
-  game: Game,
-  suggestion: Suggestion,
-  listed: [Tweak],
-  round_to: Multiple?,
-) -> List<Text> {
-  claim shows_suggestion(result, suggestion, listed, game, round_to)
-
-  var row: List<Text> = [game.names[suggestion.faction], suggestion.kind.name]
-  if suggestion.fix is some(fix) {
-    at = tweak_list.find_alike(game.matchups, listed, fix.effect)
-      else panic("every suggestion is listed")
-    share = shares.round_equilibrium(fix.mix, round_to).share_text(suggestion.faction)
-    row.append([choice_text(listed, [at]), share])
-  } else {
-    row.append(["none", "-"])
-  }
-
-  if suggestion.is_doubtful { row.push("*") }
-  row
-}
 
 const nothing_widens = "\nNo tweak or pair widens the set of factions worth playing.\n"
 const none_keeps = "\nEvery tweak or pair that widens the set drives a faction out.\n"
