@@ -12,10 +12,10 @@ import ./matchup_file
 import ./matchups { Points, points_text }
 import ./outclassing
 import ./ranking
-import ./report
 import ./report/equilibrium_section
 import ./report/outclassed_section
 import ./report/suggestions_section
+import ./report/tweaks_section
 import ./shares { Multiple }
 import ./sheet { Refusal }
 import ./suggestions
@@ -155,7 +155,7 @@ fn run(options: Options) {
       and all == proposed
   }
 
-  claim before report.tweaks_section(about, _, proposed, _, top, must_keep, rounding) {
+  claim before tweaks_section.text(about, _, proposed, _, top, must_keep, rounding) {
     last matchup_file.read returned parsed
       and parsed == about
       and top == options.top
@@ -175,7 +175,7 @@ fn run(options: Options) {
       and if options.tweaks is none {
         io.printed() == first + "\n" + second
       } else {
-        last report.tweaks_section returned third
+        last tweaks_section.text returned third
           and io.printed() == first + "\n" + second + "\n" + third
       }
   }
@@ -184,7 +184,7 @@ fn run(options: Options) {
     last equilibrium_section.text returned first
       and last outclassed_section.text returned second
       and last suggestions_section.text returned third
-      and last report.tweaks_section returned fourth
+      and last tweaks_section.text returned fourth
       and io.printed() == first + "\n" + second + "\n" + third + "\n" + fourth
   }
 
@@ -212,7 +212,7 @@ fn run(options: Options) {
   if options.suggest or options.tweaks is not none {
     ranked = ranking.rank(game.matchups, listed)
     sections.push(
-      report.tweaks_section(game, found.mix, listed, ranked, options.top, options.keep, round_to)
+      tweaks_section.text(game, found.mix, listed, ranked, options.top, options.keep, round_to)
     )
   }
 

@@ -1,15 +1,15 @@
-import ./equilibrium
-import ./samples { Edge, SearchableCount, game_of, read_game, read_tweaks }
+import ../equilibrium
+import ../samples { Edge, SearchableCount, game_of, read_game, read_tweaks }
 
-fn tweaks_of(rows: Str, top: Int? = none) -> Text {
+fn section_of(rows: Str, top: Int? = none) -> Text {
   game = read_game(",A,B\nA,,50\nB,50,\n")
   listed = read_tweaks(game, rows)
   before = equilibrium.solve(game.matchups).mix
-  tweaks_section(game, before, listed, ranking.rank(game.matchups, listed), top, false, none)
+  text(game, before, listed, ranking.rank(game.matchups, listed), top, false, none)
 }
 
 test "says which pairs aren't ranked, and when nothing helps" {
-  expect tweaks_of("Big,A,B,30\nSmall,B,*,-20.5") == """
+  expect section_of("Big,A,B,30\nSmall,B,*,-20.5") == """
     TWEAKS
 
     Rank  Tweaks  Worth playing  Points moved  Comes in  Drops out
@@ -22,11 +22,11 @@ test "says which pairs aren't ranked, and when nothing helps" {
     No tweak or pair widens the set of factions worth playing.
 
     """
-  expect tweaks_of("") == "TWEAKS\n\nNo tweaks are listed.\n"
+  expect section_of("") == "TWEAKS\n\nNo tweaks are listed.\n"
 }
 
 test "with --top, a pair that isn't ranked is still named" {
-  expect tweaks_of("Big,A,B,30\nSmall,B,*,-20.5", top: 1).lines()[2..] == [
+  expect section_of("Big,A,B,30\nSmall,B,*,-20.5", top: 1).lines()[2..] == [
     "Rank  Tweaks  Worth playing  Points moved  Comes in  Drops out",
     "   1  Small          1 (-1)          20.5  -         B",
     "",
@@ -49,8 +49,7 @@ test "the last mix has a warning just when a plain search finds two equilibria" 
   game = game_of(tweaks.apply(after, [lead]))
   listed = [Tweak { name: "Nerf", effects: [tweaks.Effect { ..lead, change: -20 }] }]
   before = equilibrium.solve(game.matchups).mix
-  text =
-    tweaks_section(game, before, listed, ranking.rank(game.matchups, listed), none, false, none)
+  text = text(game, before, listed, ranking.rank(game.matchups, listed), none, false, none)
 
   found = samples.coarse_equilibria(after).map(deal => samples.ratio(samples.mix_of(deal)))
   expect text.ends_with("\nOther mixes are equilibria too. This is the most even one.\n")
@@ -63,19 +62,12 @@ test "a tweak is named even if nothing at all can be ranked" {
   effect = tweaks.Effect { faction: 0, opponent: 1, change: 51 }
   listed = [Tweak { name: "Huge", effects: [effect] }]
   before = equilibrium.solve(game.matchups).mix
-  expect tweaks_section(
-    game,
-    before,
-    listed,
-    ranking.rank(game.matchups, listed),
-    none,
-    false,
-    none,
-  ).contains("With Huge, A would win 101% against B.")
+  expect text(game, before, listed, ranking.rank(game.matchups, listed), none, false, none)
+    .contains("With Huge, A would win 101% against B.")
 }
 
 test "a tweak that's named like a pair can be told from that pair" {
-  expect tweaks_of("Up,A,B,1\nOn,A,B,2\nUp + On,A,B,4").lines()[3..9] == [
+  expect section_of("Up,A,B,1\nOn,A,B,2\nUp + On,A,B,4").lines()[3..9] == [
     `   1  Up                     1 (-1)             1  -         B`,
     `   2  On                     1 (-1)             2  -         B`,
     `   3  "Up + On"              1 (-1)             4  -         B`,

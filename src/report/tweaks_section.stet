@@ -1,16 +1,16 @@
-// Words the results for a designer.
+// Words the section on tweaks: their ranking, and the advice that ends the report.
 import big
 import unicode
-import ./matchup_file { Game }
-import ./matchups { Points }
-import ./mixes { Mix }
-import ./numerals { decimal_text }
-import ./ranking { Candidate, Impossible, Ranking, is_ranking }
-import ./report/equilibrium_section { others_too }
-import ./report/quoting { choice_text, names_choice, names_only_in }
-import ./shares { Multiple, Shares, mix_text, spells_mix, stands_for }
-import ./theory { count_worth_playing, is_widest_equilibrium, is_worth_playing }
-import ./tweaks { Tweak }
+import ../matchup_file { Game }
+import ../matchups { Points }
+import ../mixes { Mix }
+import ../numerals { decimal_text }
+import ../ranking { Candidate, Impossible, Ranking, is_ranking }
+import ../shares { Multiple, Shares, mix_text, spells_mix, stands_for }
+import ../theory { count_worth_playing, is_widest_equilibrium, is_worth_playing }
+import ../tweaks { Tweak }
+import ./equilibrium_section { others_too }
+import ./quoting { choice_text, names_choice, names_only_in }
 
 const nothing_widens = "\nNo tweak or pair widens the set of factions worth playing.\n"
 const none_keeps = "\nEvery tweak or pair that widens the set drives a faction out.\n"
@@ -52,7 +52,7 @@ spec fn ends_with_advice(
 }
 
 // `before` is the equilibrium with no tweaks. With `top`, only that many are listed.
-pub fn tweaks_section(
+pub fn text(
   game: Game,
   before: Mix,
   listed: [Tweak],
