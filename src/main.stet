@@ -6,12 +6,12 @@ import cli
 import io
 import system
 import unicode
+import ./assessment
 import ./equilibrium
 import ./goals { Amount, Goal }
 import ./matchup_file
 import ./matchups { Points, points_text }
 import ./outclassing
-import ./ranking
 import ./report/equilibrium_section
 import ./report/outclassed_section
 import ./report/suggestions_section
@@ -155,12 +155,19 @@ fn run(options: Options) {
       and all == proposed
   }
 
-  claim before tweaks_section.text(about, _, proposed, _, top, must_keep, rounding) {
+  claim before tweaks_section.text(about, shown, top, rounding) {
     last matchup_file.read returned parsed
       and parsed == about
+      and last assessment.assess returned assessed
+      and assessed == shown
       and top == options.top
-      and must_keep == options.keep
       and rounding == options.round?.multiple
+  }
+
+  claim before assessment.assess(table, _, proposed, must_keep) {
+    last matchup_file.read returned parsed
+      and parsed.matchups == table
+      and must_keep == options.keep
       and if options.suggest {
         last tweak_list.with_suggestions returned all and all == proposed
       } else {
@@ -210,10 +217,8 @@ fn run(options: Options) {
   }
 
   if options.suggest or options.tweaks is not none {
-    ranked = ranking.rank(game.matchups, listed)
-    sections.push(
-      tweaks_section.text(game, found.mix, listed, ranked, options.top, options.keep, round_to)
-    )
+    assessed = assessment.assess(game.matchups, found.mix, listed, options.keep)
+    sections.push(tweaks_section.text(game, assessed, options.top, round_to))
   }
 
   io.with_stdout(print => print(sections.join("\n"))) catch e { fail Failure.output_lost(e) }

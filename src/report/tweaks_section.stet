@@ -1,13 +1,14 @@
 // Words the section on tweaks: their ranking, and the advice that ends the report.
 import big
 import unicode
+import ../assessment { Advice, Assessment }
 import ../matchup_file { Game }
 import ../matchups { Points }
 import ../mixes { Mix }
 import ../numerals { decimal_text }
-import ../ranking { Candidate, Impossible, Ranking, is_ranking }
+import ../ranking { Candidate, Impossible, is_ranking }
 import ../shares { Multiple, Shares, mix_text, spells_mix, stands_for }
-import ../theory { count_worth_playing, is_widest_equilibrium, is_worth_playing }
+import ../theory { is_widest_equilibrium }
 import ../tweaks { Tweak }
 import ./equilibrium_section { others_too }
 import ./quoting { choice_text, names_choice, names_only_in }
@@ -15,72 +16,33 @@ import ./quoting { choice_text, names_choice, names_only_in }
 const nothing_widens = "\nNo tweak or pair widens the set of factions worth playing.\n"
 const none_keeps = "\nEvery tweak or pair that widens the set drives a faction out.\n"
 
-spec fn widens(candidate: Candidate, game: Game) -> Bool {
-  candidate.playable > count_worth_playing(game.matchups)
-}
+// With `top`, only that many rows are listed.
+pub fn text(game: Game, assessed: Assessment, top: Int?, round_to: Multiple?) -> Text {
+  spec candidates = assessed.ranked.candidates
 
-// The mix plays every faction that's worth playing with no tweaks.
-spec fn keeps_everyone(mix: Mix, game: Game) -> Bool {
-  every faction in 0..game.names.size {
-    not is_worth_playing(faction, game.matchups) or mix.weight(faction) > 0
-  }
-}
-
-spec fn is_advisable(candidate: Candidate, game: Game, must_keep: Bool) -> Bool {
-  widens(candidate, game) and (not must_keep or keeps_everyone(candidate.mix, game))
-}
-
-// The text ends with the first candidate that's advisable, or else says truly why there's none.
-spec fn ends_with_advice(
-  text: [u8],
-  game: Game,
-  listed: [Tweak],
-  candidates: [Candidate],
-  must_keep: Bool,
-  round_to: Multiple?,
-) -> Bool {
-  if every each in candidates { not widens(each, game) } { return text.ends_with(nothing_widens) }
-  if every each in candidates { not is_advisable(each, game, must_keep) } {
-    return text.ends_with(none_keeps)
-  }
-
-  any at, best in candidates {
-    is_advisable(best, game, must_keep)
-      and (every earlier in candidates[..at] { not is_advisable(earlier, game, must_keep) })
-      and recommends(text, best, listed, game.names, round_to)
-  }
-}
-
-// `before` is the equilibrium with no tweaks. With `top`, only that many are listed.
-pub fn text(
-  game: Game,
-  before: Mix,
-  listed: [Tweak],
-  ranked: Ranking,
-  top: Int?,
-  must_keep: Bool,
-  round_to: Multiple?,
-) -> Text {
-  proved require is_widest_equilibrium(before, game.matchups)
-  proved require is_ranking(ranked, game.matchups, listed)
+  proved require is_widest_equilibrium(assessed.before, game.matchups)
+  proved require is_ranking(assessed.ranked, game.matchups, assessed.listed)
+  proved require if assessed.advice is :recommend(best) { candidates.has(best) }
 
   // The table has every candidate, or else the first `top`.
-  spec shown_count = min(top else ranked.candidates.size, ranked.candidates.size)
-  claim listed.is_empty() or any unicode.format_table(rows, _) returned table {
+  spec shown_count = min(top else candidates.size, candidates.size)
+  claim assessed.listed.is_empty() or any unicode.format_table(rows, _) returned table {
     result.starts_with("TWEAKS\n\n" + table)
-      and lists_candidates(rows, ranked.candidates[..shown_count], listed)
+      and lists_candidates(rows, candidates[..shown_count], assessed.listed)
   }
 
-  // However few are shown, the pairs that couldn't be ranked are named.
-  claim listed.is_empty() or result.contains(not_ranked_text(game, listed, ranked.impossible))
+  // However few are shown, the pairs that couldn't be ranked are named, and the advice is given.
+  claim assessed.listed.is_empty()
+    or result.contains(not_ranked_text(game, assessed.listed, assessed.ranked.impossible))
+  claim assessed.listed.is_empty()
+    or ends_with_advice(result, assessed.advice, assessed.listed, game.names, round_to)
 
-  // The advice comes from all the candidates, however few are shown.
-  claim listed.is_empty()
-    or ends_with_advice(result, game, listed, ranked.candidates, must_keep, round_to)
+  // No other mix is recommended.
+  claim before best_mix_text(_, _, best, _) {
+    assessed.advice is :recommend(chosen) and chosen == best
+  }
 
-  // A designer who asks to keep every faction is never advised to lose one.
-  claim before best_mix_text(_, _, best, _) { not must_keep or keeps_everyone(best.mix, game) }
-
+  Assessment { before, listed, ranked, advice } = assessed
   if listed.is_empty() { return "TWEAKS\n\nNo tweaks are listed.\n" }
   shown = ranked.candidates.first_items(top else ranked.candidates.size)
   rows = ranking_rows(game, before, listed, shown)
@@ -92,79 +54,9 @@ pub fn text(
   spec start = text.size
   not_ranked = not_ranked_text(game, listed, ranked.impossible)
   text += not_ranked
-  text += advice_text(game, before, listed, ranked.candidates, must_keep, round_to)
+  text += advice_text(game, listed, advice, round_to)
   prove appears_at(text, not_ranked, start)
   text
-}
-
-fn advice_text(
-  game: Game,
-  before: Mix,
-  listed: [Tweak],
-  candidates: [Candidate],
-  must_keep: Bool,
-  round_to: Multiple?,
-) -> Text {
-  proved require is_widest_equilibrium(before, game.matchups)
-  proved require every candidate in candidates { ranking.is_choice(candidate.choice, listed.size) }
-  claim ends_with_advice(result, game, listed, candidates, must_keep, round_to)
-
-  proof theory.widest_plays_what_is_worth_playing(before, game.matchups)
-  playable = before.played().size
-  if candidates.all(candidate => candidate.playable <= playable) { return nothing_widens }
-  for at, candidate in candidates {
-    invariant every earlier in candidates[..at] { not is_advisable(earlier, game, must_keep) }
-
-    if candidate.playable > playable and (not must_keep or candidate.mix.keeps_all_of(before)) {
-      return "\n" + best_mix_text(game, listed, candidate, round_to)
-    }
-  }
-
-  none_keeps
-}
-
-fn not_ranked_text(game: Game, listed: [Tweak], impossible: [Impossible]) -> Text {
-  claim every entry in impossible {
-    result.contains("With " + choice_text(listed, entry.choice) + ", ")
-  }
-
-  if impossible.is_empty() { return "" }
-  var text = "\nNot ranked, since no such win rate exists:\n"
-  for entry in impossible {
-    text += "With {choice_text(listed, entry.choice)}, "
-    text += "{entry.excess.describe(game.names)}.\n"
-  }
-
-  text
-}
-
-// The text ends with the names of the candidate's tweaks, its mix, rounded, and a warning just if
-// that isn't the only equilibrium.
-spec fn recommends(
-  text: [u8],
-  best: Candidate,
-  listed: [Tweak],
-  names: [Text],
-  round_to: Multiple?,
-) -> Bool {
-  warning = if best.is_unique { "" } else { others_too }
-  any choice: Text {
-    names_choice(choice, best.choice, listed) and any rounded: Shares {
-      stands_for(rounded, best.mix, round_to) and any line: Text {
-        spells_mix(line, rounded, best.mix, names)
-          and text.ends_with("With " + choice + ", experts would play:\n" + line + "\n" + warning)
-      }
-    }
-  }
-}
-
-fn best_mix_text(game: Game, listed: [Tweak], best: Candidate, round_to: Multiple?) -> Text {
-  proved require ranking.is_choice(best.choice, listed.size)
-  claim recommends(result, best, listed, game.names, round_to)
-
-  mix = mix_text(game.names, shares.round_equilibrium(best.mix, round_to), best.mix)
-  warning = if best.is_unique { "" } else { others_too }
-  "With {choice_text(listed, best.choice)}, experts would play:\n{mix}\n{warning}"
 }
 
 // Below the heading, there's a row for each candidate, in the same order.
@@ -208,4 +100,73 @@ fn ranking_rows(
   }
 
   rows
+}
+
+fn not_ranked_text(game: Game, listed: [Tweak], impossible: [Impossible]) -> Text {
+  claim every entry in impossible {
+    result.contains("With " + choice_text(listed, entry.choice) + ", ")
+  }
+
+  if impossible.is_empty() { return "" }
+  var text = "\nNot ranked, since no such win rate exists:\n"
+  for entry in impossible {
+    text += "With {choice_text(listed, entry.choice)}, "
+    text += "{entry.excess.describe(game.names)}.\n"
+  }
+
+  text
+}
+
+spec fn ends_with_advice(
+  text: [u8],
+  advice: Advice,
+  listed: [Tweak],
+  names: [Text],
+  round_to: Multiple?,
+) -> Bool {
+  match advice {
+    :recommend(best) => recommends(text, best, listed, names, round_to)
+    :nothing_widens => text.ends_with(nothing_widens)
+    :none_keeps => text.ends_with(none_keeps)
+  }
+}
+
+fn advice_text(game: Game, listed: [Tweak], advice: Advice, round_to: Multiple?) -> Text {
+  proved require if advice is :recommend(best) { ranking.is_choice(best.choice, listed.size) }
+  claim ends_with_advice(result, advice, listed, game.names, round_to)
+
+  match advice {
+    :recommend(best) => "\n" + best_mix_text(game, listed, best, round_to)
+    :nothing_widens => nothing_widens
+    :none_keeps => none_keeps
+  }
+}
+
+// The text ends with the names of the candidate's tweaks, its mix, rounded, and a warning just if
+// that isn't the only equilibrium.
+spec fn recommends(
+  text: [u8],
+  best: Candidate,
+  listed: [Tweak],
+  names: [Text],
+  round_to: Multiple?,
+) -> Bool {
+  warning = if best.is_unique { "" } else { others_too }
+  any choice: Text {
+    names_choice(choice, best.choice, listed) and any rounded: Shares {
+      stands_for(rounded, best.mix, round_to) and any line: Text {
+        spells_mix(line, rounded, best.mix, names)
+          and text.ends_with("With " + choice + ", experts would play:\n" + line + "\n" + warning)
+      }
+    }
+  }
+}
+
+fn best_mix_text(game: Game, listed: [Tweak], best: Candidate, round_to: Multiple?) -> Text {
+  proved require ranking.is_choice(best.choice, listed.size)
+  claim recommends(result, best, listed, game.names, round_to)
+
+  mix = mix_text(game.names, shares.round_equilibrium(best.mix, round_to), best.mix)
+  warning = if best.is_unique { "" } else { others_too }
+  "With {choice_text(listed, best.choice)}, experts would play:\n{mix}\n{warning}"
 }
