@@ -7,10 +7,11 @@ import io
 import system
 import unicode
 import ./assessment
-import ./equilibrium
+import ./equilibrium { Equilibrium }
 import ./goals { Amount, Goal }
-import ./matchup_file
+import ./matchup_file { Game }
 import ./matchups { Points, points_text }
+import ./mixes { Mix }
 import ./outclassing
 import ./report/equilibrium_section
 import ./report/outclassed_section
@@ -19,6 +20,7 @@ import ./report/tweaks_section
 import ./shares { Multiple }
 import ./sheet { Refusal }
 import ./suggestions
+import ./theory { is_widest_equilibrium }
 import ./tweak_file
 import ./tweak_list { NameTaken }
 import ./tweaks { Tweak }
@@ -114,114 +116,96 @@ fn run(options: Options) {
   // Nothing is printed for a table that's refused.
   claim if matchup_file.read failed _ { fails and io.printed() == "" }
 
-  // The sections, which have claims of their own, are about what was read and asked for.
-  claim before equilibrium_section.text(about, _, rounding) {
-    last matchup_file.read returned parsed
-      and parsed == about
-      and rounding == options.round?.multiple
-  }
-
-  claim before outclassing.find_all(_, _, rounding) { rounding == options.round?.multiple }
-  claim before outclassed_section.text(about, _) {
-    last matchup_file.read returned parsed and parsed == about
-  }
-
-  claim before suggestions.find_all(table, mix, goal) {
-    last matchup_file.read returned parsed
-      and parsed.matchups == table
-      and equilibrium.solve(table).mix == mix
-      and goal == goal_of(options.share, options.step, options.limit, options.keep)
-  }
-
-  claim before tweak_list.with_suggestions(about, own, added) {
-    last matchup_file.read returned parsed
-      and parsed == about
-      and last suggestions.find_all returned searched
-      and searched == added
+  // What's printed is the whole report on the files that were read.
+  claim if succeeds {
+    last matchup_file.read returned game
+      and last report_text(game, own, options) returned report
+      and io.printed() == report
       and if options.tweaks is none {
         own.is_empty()
       } else {
-        last tweak_file.read returned all and all == own
+        last tweak_file.read returned listed and listed == own
       }
-  }
-
-  claim before suggestions_section.text(about, aim, shown, proposed, rounding) {
-    last matchup_file.read returned parsed
-      and parsed == about
-      and rounding == options.round?.multiple
-      and last suggestions.find_all(_, _, aim) returned searched
-      and searched == shown
-      and last tweak_list.with_suggestions returned all
-      and all == proposed
-  }
-
-  claim before tweaks_section.text(about, shown, top, rounding) {
-    last matchup_file.read returned parsed
-      and parsed == about
-      and last assessment.assess returned assessed
-      and assessed == shown
-      and top == options.top
-      and rounding == options.round?.multiple
-  }
-
-  claim before assessment.assess(table, _, proposed, must_keep) {
-    last matchup_file.read returned parsed
-      and parsed.matchups == table
-      and must_keep == options.keep
-      and if options.suggest {
-        last tweak_list.with_suggestions returned all and all == proposed
-      } else {
-        last tweak_file.read returned all and all == proposed
-      }
-  }
-
-  // They're printed as they are, and none is left out.
-  claim if succeeds and not options.suggest {
-    last equilibrium_section.text returned first
-      and last outclassed_section.text returned second
-      and if options.tweaks is none {
-        io.printed() == first + "\n" + second
-      } else {
-        last tweaks_section.text returned third
-          and io.printed() == first + "\n" + second + "\n" + third
-      }
-  }
-
-  claim if succeeds and options.suggest {
-    last equilibrium_section.text returned first
-      and last outclassed_section.text returned second
-      and last suggestions_section.text returned third
-      and last tweaks_section.text returned fourth
-      and io.printed() == first + "\n" + second + "\n" + third + "\n" + fourth
   }
 
   game = load(options.matchups, text => matchup_file.read(text))
-  var listed = List<Tweak>()
-  if options.tweaks is some(file) { listed = load(file, text => tweak_file.read(text, game)) }
+  var own = List<Tweak>()
+  if options.tweaks is some(file) { own = load(file, text => tweak_file.read(text, game)) }
 
-  round_to = options.round?.multiple
+  report = report_text(game, own, options) catch e { fail Failure.name_taken(e) }
+  io.with_stdout(print => print(report)) catch e { fail Failure.output_lost(e) }
+}
+
+// `own` has the designer's tweaks. Each section has claims about what it says, so the claims here
+// and below only add that it's about what was read and asked for, and that none is changed or left
+// out.
+fn report_text(game: Game, own: [Tweak], options: Options) -> Text {
+  claim if succeeds {
+    last table_sections(game, found, options.round?.multiple) returned opening
+      and found.mix == equilibrium.solve(game.matchups).mix
+      and if options.suggest {
+        last suggested_sections(game, found.mix, own, options) returned rest
+          and result == opening + "\n" + rest
+      } else if options.tweaks is not none {
+        last ranked_section(game, found.mix, own, options) returned rest
+          and result == opening + "\n" + rest
+      } else {
+        result == opening
+      }
+  }
+
   found = equilibrium.solve(game.matchups)
-  var sections: List<Text> = [
-    equilibrium_section.text(game, found, round_to),
-    outclassed_section.text(game, outclassing.find_all(game.matchups, found.mix, round_to)),
-  ]
-
+  opening = table_sections(game, found, options.round?.multiple)
   if options.suggest {
+    opening + "\n" + suggested_sections(game, found.mix, own, options)
+  } else if options.tweaks is not none {
+    opening + "\n" + ranked_section(game, found.mix, own, options)
+  } else {
+    opening
+  }
+}
+
+// The two sections that every report has.
+fn table_sections(game: Game, found: Equilibrium, round_to: Multiple?) -> Text {
+  proved require is_widest_equilibrium(found.mix, game.matchups)
+  claim last equilibrium_section.text(game, found, round_to) returned first
+    and last outclassing.find_all(game.matchups, found.mix, round_to) returned outclassed
+    and last outclassed_section.text(game, outclassed) returned second
+    and result == first + "\n" + second
+
+  first = equilibrium_section.text(game, found, round_to)
+  outclassed = outclassing.find_all(game.matchups, found.mix, round_to)
+  first + "\n" + outclassed_section.text(game, outclassed)
+}
+
+// The suggestions, and then their ranking along with the designer's own tweaks.
+fn suggested_sections(game: Game, before: Mix, own: [Tweak], options: Options) -> Text {
+  proved require is_widest_equilibrium(before, game.matchups)
+  claim if succeeds {
     goal = goal_of(options.share, options.step, options.limit, options.keep)
-    suggested = suggestions.find_all(game.matchups, found.mix, goal)
-    listed = tweak_list.with_suggestions(game, listed, suggested) catch e {
-      fail Failure.name_taken(e)
-    }
-
-    sections.push(suggestions_section.text(game, goal, suggested, listed, round_to))
+    round_to = options.round?.multiple
+    last suggestions.find_all(game.matchups, before, goal) returned suggested
+      and last tweak_list.with_suggestions(game, own, suggested) returned listed
+      and last suggestions_section.text(game, goal, suggested, listed, round_to) returned first
+      and last ranked_section(game, before, listed, options) returned second
+      and result == first + "\n" + second
   }
 
-  if options.suggest or options.tweaks is not none {
-    assessed = assessment.assess(game.matchups, found.mix, listed, options.keep)
-    sections.push(tweaks_section.text(game, assessed, options.top, round_to))
-  }
+  goal = goal_of(options.share, options.step, options.limit, options.keep)
+  suggested = suggestions.find_all(game.matchups, before, goal)
+  listed = tweak_list.with_suggestions(game, own, suggested)
+  first = suggestions_section.text(game, goal, suggested, listed, options.round?.multiple)
+  first + "\n" + ranked_section(game, before, listed, options)
+}
 
-  io.with_stdout(print => print(sections.join("\n"))) catch e { fail Failure.output_lost(e) }
+fn ranked_section(game: Game, before: Mix, listed: [Tweak], options: Options) -> Text {
+  proved require is_widest_equilibrium(before, game.matchups)
+  claim last assessment.assess(game.matchups, before, listed, options.keep) returned assessed
+    and last tweaks_section.text(game, assessed, options.top, options.round?.multiple) returned text
+    and result == text
+
+  assessed = assessment.assess(game.matchups, before, listed, options.keep)
+  tweaks_section.text(game, assessed, options.top, options.round?.multiple)
 }
 
 // Prints the failure on standard error, and returns the exit code.
