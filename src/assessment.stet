@@ -2,7 +2,7 @@
 import ./matchups { Matchups }
 import ./mixes { Mix }
 import ./ranking { Candidate, Ranking, is_ranking }
-import ./theory { count_worth_playing, is_widest_equilibrium, is_worth_playing }
+import ./theory { count_worth_playing, drives_nobody_out, is_widest_equilibrium }
 import ./tweaks { Tweak }
 
 pub type Advice =
@@ -17,15 +17,8 @@ spec fn widens(candidate: Candidate, matchups: Matchups) -> Bool {
   candidate.playable > count_worth_playing(matchups)
 }
 
-// The mix plays every faction that's worth playing with no tweaks.
-spec fn keeps_everyone(mix: Mix, matchups: Matchups) -> Bool {
-  every faction in 0..matchups.rates.size {
-    not is_worth_playing(faction, matchups) or mix.weight(faction) > 0
-  }
-}
-
 spec fn is_advisable(candidate: Candidate, matchups: Matchups, must_keep: Bool) -> Bool {
-  widens(candidate, matchups) and (not must_keep or keeps_everyone(candidate.mix, matchups))
+  widens(candidate, matchups) and (not must_keep or drives_nobody_out(candidate.mix, matchups))
 }
 
 // It's the first candidate that's advisable, or else says truly why there's none.
@@ -54,7 +47,7 @@ pub fn assess(matchups: Matchups, before: Mix, listed: [Tweak], must_keep: Bool)
   claim is_right_advice(result.advice, result.ranked.candidates, matchups, must_keep)
 
   // A designer who asks to keep every faction is never advised to lose one.
-  claim if must_keep and result.advice is :recommend(best) { keeps_everyone(best.mix, matchups) }
+  claim if must_keep and result.advice is :recommend(best) { drives_nobody_out(best.mix, matchups) }
 
   ranked = ranking.rank(matchups, listed)
   advice = advise(matchups, before, ranked.candidates, must_keep)
@@ -71,7 +64,8 @@ fn advise(matchups: Matchups, before: Mix, candidates: [Candidate], must_keep: B
   for at, candidate in candidates {
     invariant every earlier in candidates[..at] { not is_advisable(earlier, matchups, must_keep) }
 
-    if candidate.playable > playable and (not must_keep or candidate.mix.keeps_all_of(before)) {
+    proof theory.widest_shows_who_is_kept(candidate.mix, before, matchups)
+    if candidate.playable > playable and (not must_keep or candidate.mix.plays_all_of(before)) {
       return :recommend(candidate)
     }
   }

@@ -1,7 +1,6 @@
 // What a suggested change has to achieve, and the sizes that it may have.
-import ./matchups { Matchups, Points }
-import ./mixes { Mix }
-import ./theory { is_worth_playing }
+import ./matchups { Points }
+import ./mixes { Mix, plays_all_of }
 
 pub type Amount = Points where 0 < it <= 100
 
@@ -16,13 +15,6 @@ pub spec fn Goal.allows(self, units: Int) -> Bool {
 // The faction's exact share is at least the target. A percent is 10^15 of an Amount's units.
 pub spec fn Goal.is_reached(self, faction: Int, mix: Mix) -> Bool {
   100 * mix.weight(faction) * 1_000_000_000_000_000 >= @share.units * mix.total.value()
-}
-
-// Every faction that was worth playing still is.
-pub spec fn drives_nobody_out(before: Matchups, after: Matchups) -> Bool {
-  every faction in 0..before.rates.size {
-    not is_worth_playing(faction, before) or is_worth_playing(faction, after)
-  }
 }
 
 // With the smallest step, this can be more than a Size holds.
@@ -60,12 +52,8 @@ pub fn Goal.is_short(self, faction: Size, mix: Mix) -> Bool {
 // Whether a change meets the goal for the faction, given the equilibria before and after it.
 pub fn Goal.is_met(self, faction: Size, before: Mix, after: Mix) -> Bool {
   require before.weights.size == after.weights.size
-  claim result
-    == (@is_reached(faction, after)
-      and (not @must_keep or every each in 0..before.weights.size {
-        before.weight(each) == 0 or after.weight(each) > 0
-      }))
+  claim result == (@is_reached(faction, after) and (not @must_keep or plays_all_of(after, before)))
 
   if @is_short(faction, after) { return false }
-  not @must_keep or after.keeps_all_of(before)
+  not @must_keep or after.plays_all_of(before)
 }

@@ -33,10 +33,14 @@ pub fn Mix.plays_same_as(self, other: Mix) -> Bool {
   true
 }
 
-// It plays every faction that the other does.
-pub fn Mix.keeps_all_of(self, other: Mix) -> Bool {
+// The mix plays every faction that the other does.
+pub spec fn plays_all_of(mix: Mix, other: Mix) -> Bool {
+  every faction in 0..other.weights.size { mix.weight(faction) > 0 or other.weight(faction) == 0 }
+}
+
+pub fn Mix.plays_all_of(self, other: Mix) -> Bool {
   require @weights.size == other.weights.size
-  claim result == every each in 0..@weights.size { other.weight(each) == 0 or @weight(each) > 0 }
+  claim result == plays_all_of(self, other)
 
   other.played().all(faction => @plays(faction))
 }

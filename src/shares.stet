@@ -1,8 +1,7 @@
 // Rounds a mix to percentages that can be printed.
 import big { Integer }
-import ./mixes { Mix }
+import ./mixes { Mix, plays_all_of }
 import ./numerals { is_percentage, percent_text, percent_units }
-import ./theory { plays_all_of }
 
 // A mix whose weights count the last printed digit, so with one place, 125 is 12.5%.
 pub type Shares { pub readonly mix: Mix, pub readonly places: Size }

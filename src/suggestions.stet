@@ -1,10 +1,10 @@
 // Searches for the smallest changes that bring a faction up to the target share.
 import parallel
 import ./equilibrium
-import ./goals { Amount, Goal, drives_nobody_out }
+import ./goals { Amount, Goal }
 import ./matchups { Matchups }
 import ./mixes { Mix }
-import ./theory { is_widest_equilibrium }
+import ./theory { drives_nobody_out, is_widest_equilibrium }
 import ./tweaks { Effect }
 import ./worst_case { has_short_equilibrium }
 
@@ -25,7 +25,7 @@ pub spec fn works(effect: Effect, mix: Mix, faction: Size, matchups: Matchups, g
   if tweaks.apply(matchups, [effect]) returns tweaked and equilibrium.solve(tweaked) returns found {
     return found.mix == mix
       and goal.is_reached(faction, mix)
-      and (not goal.must_keep or drives_nobody_out(matchups, tweaked))
+      and (not goal.must_keep or drives_nobody_out(mix, matchups))
   }
 
   false
@@ -241,7 +241,6 @@ fn try_effect(matchups: Matchups, before: Mix, goal: Goal, faction: Size, effect
   // Most changes leave the old equilibrium standing, and the faction still losing to it.
   if equilibrium.shuts_out(before, faction, tweaked) { return none }
   after = equilibrium.solve(tweaked).mix
-  proof theory.widest_plays_what_is_worth_playing(before, matchups)
-  proof theory.widest_plays_what_is_worth_playing(after, tweaked)
+  proof theory.widest_shows_who_is_kept(after, before, matchups)
   if goal.is_met(faction, before, after) { after } else { none }
 }

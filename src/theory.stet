@@ -1,7 +1,7 @@
 // What the report's words mean, and the game theory that lets a short check stand for them. None of
 // this runs.
 import ./matchups { Matchups, even }
-import ./mixes { Mix }
+import ./mixes { Mix, plays_all_of }
 
 // Nobody can gain by switching: the mix wins at least half of its games against every faction.
 pub spec fn is_equilibrium(mix: Mix, matchups: Matchups) -> Bool {
@@ -17,10 +17,6 @@ pub spec fn is_widest_equilibrium(mix: Mix, matchups: Matchups) -> Bool {
   }
 }
 
-pub spec fn plays_all_of(mix: Mix, other: Mix) -> Bool {
-  every faction in 0..other.weights.size { mix.weight(faction) > 0 or other.weight(faction) == 0 }
-}
-
 // Some equilibrium uses the faction.
 pub spec fn is_worth_playing(faction: Int, matchups: Matchups) -> Bool {
   any mix: Mix { is_equilibrium(mix, matchups) and mix.weight(faction) > 0 }
@@ -28,6 +24,14 @@ pub spec fn is_worth_playing(faction: Int, matchups: Matchups) -> Bool {
 
 pub spec fn count_worth_playing(matchups: Matchups) -> Int {
   range_list(0, matchups.rates.size).count(faction => is_worth_playing(faction, matchups))
+}
+
+// The mix that follows a change plays every faction that was worth playing before it. This is what
+// `--keep` asks of a suggestion and of the advice.
+pub spec fn drives_nobody_out(after: Mix, before: Matchups) -> Bool {
+  every faction in 0..before.rates.size {
+    not is_worth_playing(faction, before) or after.weight(faction) > 0
+  }
 }
 
 // The blend is made of other factions, and wins more often than this one against every opponent.
@@ -78,6 +82,14 @@ pub proof fn widest_plays_what_is_worth_playing(mix: Mix, matchups: Matchups) {
   }
 
   claim mix.count_played() == count_worth_playing(matchups)
+}
+
+// So the code can tell whether a change drives anybody out by comparing two mixes.
+pub proof fn widest_shows_who_is_kept(after: Mix, before: Mix, matchups: Matchups) {
+  require is_widest_equilibrium(before, matchups)
+  claim drives_nobody_out(after, matchups) == plays_all_of(after, before)
+
+  widest_plays_what_is_worth_playing(before, matchups)
 }
 
 // No faction that experts play can be called outclassed. If it were, the blend would win more than
