@@ -18,7 +18,8 @@ spec fn widens(candidate: Candidate, matchups: Matchups) -> Bool {
 }
 
 spec fn is_advisable(candidate: Candidate, matchups: Matchups, must_keep: Bool) -> Bool {
-  widens(candidate, matchups) and (not must_keep or drives_nobody_out(candidate.mix, matchups))
+  widens(candidate, matchups)
+    and (not must_keep or drives_nobody_out(candidate.after.mix, matchups))
 }
 
 // It's the first candidate that's advisable, or else says truly why there's none.
@@ -47,7 +48,9 @@ pub fn assess(matchups: Matchups, before: Mix, listed: [Tweak], must_keep: Bool)
   claim is_right_advice(result.advice, result.ranked.candidates, matchups, must_keep)
 
   // A designer who asks to keep every faction is never advised to lose one.
-  claim if must_keep and result.advice is :recommend(best) { drives_nobody_out(best.mix, matchups) }
+  claim if must_keep and result.advice is :recommend(best) {
+    drives_nobody_out(best.after.mix, matchups)
+  }
 
   ranked = ranking.rank(matchups, listed)
   advice = advise(matchups, before, ranked.candidates, must_keep)
@@ -64,8 +67,9 @@ fn advise(matchups: Matchups, before: Mix, candidates: [Candidate], must_keep: B
   for at, candidate in candidates {
     invariant every earlier in candidates[..at] { not is_advisable(earlier, matchups, must_keep) }
 
-    proof theory.widest_shows_who_is_kept(candidate.mix, before, matchups)
-    if candidate.playable > playable and (not must_keep or candidate.mix.plays_all_of(before)) {
+    proof theory.widest_shows_who_is_kept(candidate.after.mix, before, matchups)
+    if candidate.playable > playable
+        and (not must_keep or candidate.after.mix.plays_all_of(before)) {
       return :recommend(candidate)
     }
   }

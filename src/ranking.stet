@@ -2,17 +2,16 @@
 import parallel
 import ./equilibrium { Equilibrium }
 import ./matchups { Matchups }
-import ./mixes { Mix }
 import ./theory { count_worth_playing, is_widest_equilibrium }
 import ./tweaks { Effect, OutOfRange, Tweak, is_excess, is_tweaked }
 
 // The positions of one or two tweaks in the designers' list.
 pub type Choice = List<Size>
 
-// `mix` is the equilibrium after the tweaks, `is_unique` says that there's no other, and `playable`
-// is how many factions it plays. `moved` is the sum of the changes to all matchups, in the units of
-// Points, which couldn't hold it.
-pub data Candidate { choice: Choice, mix: Mix, is_unique: Bool, playable: Size, moved: i128 }
+// `after` is the equilibrium after the tweaks, and `playable` is how many factions it plays.
+// `moved` is the sum of the changes to all matchups, in the units of Points, which couldn't hold
+// it.
+pub data Candidate { choice: Choice, after: Equilibrium, playable: Size, moved: i128 }
 
 // A choice whose effects add up to a win rate that can't exist.
 pub data Impossible { choice: Choice, excess: OutOfRange }
@@ -36,8 +35,8 @@ spec fn effects_of(choice: Choice, listed: [Tweak]) -> [Effect] {
 pub spec fn is_solved(candidate: Candidate, matchups: Matchups, listed: [Tweak]) -> Bool {
   is_choice(candidate.choice, listed.size) and any tweaked: Matchups {
     is_tweaked(tweaked, matchups, effects_of(candidate.choice, listed))
-      and is_widest_equilibrium(candidate.mix, tweaked)
-      and (if equilibrium.solve(tweaked) returns found { candidate.is_unique == found.is_unique })
+      and is_widest_equilibrium(candidate.after.mix, tweaked)
+      and (if equilibrium.solve(tweaked) returns found { candidate.after == found })
       and candidate.playable == count_worth_playing(tweaked)
       and candidate.moved == units_between(matchups, tweaked)
   }
@@ -154,15 +153,10 @@ fn try_choice(matchups: Matchups, listed: [Tweak], choice: Choice) -> Outcome {
     return :impossible(Impossible { choice, excess })
   }
 
-  Equilibrium { mix, is_unique } = equilibrium.solve(tweaked)
-  proof theory.widest_plays_what_is_worth_playing(mix, tweaked)
-  :solved(Candidate {
-    choice,
-    mix,
-    is_unique,
-    playable: mix.played().size,
-    moved: distance(matchups, tweaked),
-  })
+  after = equilibrium.solve(tweaked)
+  proof theory.widest_plays_what_is_worth_playing(after.mix, tweaked)
+  playable = after.mix.played().size
+  :solved(Candidate { choice, after, playable, moved: distance(matchups, tweaked) })
 }
 
 fn distance(before: Matchups, after: Matchups) -> i128 {

@@ -94,8 +94,8 @@ fn ranking_rows(
       choice_text(listed, candidate.choice),
       if gain < 0 { "{candidate.playable} ({gain})" } else { "{candidate.playable} (+{gain})" },
       moved.without_trailing_zeros(),
-      names_only_in(game, candidate.mix, before),
-      names_only_in(game, before, candidate.mix),
+      names_only_in(game, candidate.after.mix, before),
+      names_only_in(game, before, candidate.after.mix),
     ])
   }
 
@@ -151,11 +151,11 @@ spec fn recommends(
   names: [Text],
   round_to: Multiple?,
 ) -> Bool {
-  warning = if best.is_unique { "" } else { others_too }
+  warning = if best.after.is_unique { "" } else { others_too }
   any choice: Text {
     names_choice(choice, best.choice, listed) and any rounded: Shares {
-      stands_for(rounded, best.mix, round_to) and any line: Text {
-        spells_mix(line, rounded, best.mix, names)
+      stands_for(rounded, best.after.mix, round_to) and any line: Text {
+        spells_mix(line, rounded, best.after.mix, names)
           and text.ends_with("With " + choice + ", experts would play:\n" + line + "\n" + warning)
       }
     }
@@ -166,7 +166,7 @@ fn best_mix_text(game: Game, listed: [Tweak], best: Candidate, round_to: Multipl
   proved require ranking.is_choice(best.choice, listed.size)
   claim recommends(result, best, listed, game.names, round_to)
 
-  mix = mix_text(game.names, shares.round_equilibrium(best.mix, round_to), best.mix)
-  warning = if best.is_unique { "" } else { others_too }
+  mix = mix_text(game.names, shares.round_equilibrium(best.after.mix, round_to), best.after.mix)
+  warning = if best.after.is_unique { "" } else { others_too }
   "With {choice_text(listed, best.choice)}, experts would play:\n{mix}\n{warning}"
 }
