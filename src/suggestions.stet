@@ -15,9 +15,12 @@ pub type Kind = buff | nerf | matchup
 // A change that works, and the equilibrium that it leads to.
 pub data Fix { effect: Effect, mix: Mix }
 
-// `fix` is none if no allowed change of this kind works for the faction. It's doubtful if another
-// equilibrium of the changed table gives the faction less than the target.
-pub data Suggestion { faction: Size, kind: Kind, fix: Fix?, is_doubtful: Bool }
+// A fix as it's put to the designer. It's doubtful if another equilibrium of the changed table
+// gives the faction less than the target.
+pub data Proposal { fix: Fix, is_doubtful: Bool }
+
+// `proposal` is none if no allowed change of this kind works for the faction.
+pub data Suggestion { faction: Size, kind: Kind, proposal: Proposal? }
 
 // The effect leaves every rate within 0 to 100, and the changed table's equilibrium is `mix`, which
 // meets the goal for the faction.
@@ -82,11 +85,9 @@ spec fn are_wanted(wanted: [(Size, Kind)], before: Mix, goal: Goal, faction_coun
     and every at, (faction, kind) in wanted { faction == short[at / 3] and Int(kind) == at % 3 }
 }
 
-// Some equilibrium of the changed table gives the faction less than the target.
-spec fn leaves_doubt(found: Fix?, faction: Size, matchups: Matchups, goal: Goal) -> Bool {
-  fix = found else return false
-  if tweaks.apply(matchups, [fix.effect]) returns tweaked {
-    return has_short_equilibrium(faction, tweaked, goal)
+spec fn is_marked_truly(proposal: Proposal, faction: Size, matchups: Matchups, goal: Goal) -> Bool {
+  if tweaks.apply(matchups, [proposal.fix.effect]) returns tweaked {
+    return proposal.is_doubtful == has_short_equilibrium(faction, tweaked, goal)
   }
 
   false
@@ -100,8 +101,10 @@ pub spec fn are_suggestions(
 ) -> Bool {
   are_wanted(found.map(each => (each.faction, each.kind)), before, goal, matchups.rates.size)
     and every each in found {
-      is_smallest(each.fix, each.faction, each.kind, matchups, goal)
-        and each.is_doubtful == leaves_doubt(each.fix, each.faction, matchups, goal)
+      is_smallest(each.proposal?.fix, each.faction, each.kind, matchups, goal)
+        and if each.proposal is some(proposal) {
+          is_marked_truly(proposal, each.faction, matchups, goal)
+        }
     }
 }
 
@@ -120,17 +123,16 @@ pub fn find_all(matchups: Matchups, before: Mix, goal: Goal) -> List<Suggestion>
   }
 
   parallel.map(wanted, ((faction, kind)) => {
-    fix = find_smallest(matchups, before, goal, faction, kind)
-    Suggestion { faction, kind, fix, is_doubtful: is_doubtful(fix, faction, matchups, goal) }
+    found = find_smallest(matchups, before, goal, faction, kind)
+    Suggestion { faction, kind, proposal: found.map(fix => propose(fix, faction, matchups, goal)) }
   })
 }
 
-fn is_doubtful(found: Fix?, faction: Size, matchups: Matchups, goal: Goal) -> Bool {
-  claim result == leaves_doubt(found, faction, matchups, goal)
+fn propose(fix: Fix, faction: Size, matchups: Matchups, goal: Goal) -> Proposal {
+  claim result.fix == fix and is_marked_truly(result, faction, matchups, goal)
 
-  fix = found else return false
   tweaked = tweaks.apply(matchups, [fix.effect]) catch _ { panic("a fix keeps the rates in range") }
-  worst_case.can_fall_short(faction, tweaked, goal)
+  Proposal { fix, is_doubtful: worst_case.can_fall_short(faction, tweaked, goal) }
 }
 
 // A larger change may fail where a smaller one works, so no size can be skipped by bisecting.

@@ -7,7 +7,7 @@ fn suggest(table: Matchups, goal: Goal) -> List<Suggestion> {
 }
 
 fn changes(table: Matchups, goal: Goal) -> List<Effect?> {
-  suggest(table, goal).map(suggestion => suggestion.fix?.effect)
+  suggest(table, goal).map(suggestion => suggestion.proposal?.fix.effect)
 }
 
 fn effect(faction: Size, opponent: Size?, change: Change) -> Effect? {

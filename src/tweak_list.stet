@@ -19,7 +19,7 @@ pub spec fn is_first_alike(listed: [Tweak], at: Int, effect: Effect, matchups: M
 
 spec fn covers(listed: [Tweak], suggested: [Suggestion], matchups: Matchups) -> Bool {
   every suggestion in suggested {
-    if suggestion.fix is some(fix) {
+    if suggestion.proposal?.fix is some(fix) {
       any tweak in listed { is_same_change(matchups, tweak.effects, [fix.effect]) }
     }
   }
@@ -33,7 +33,7 @@ spec fn is_addition(
   matchups: Matchups,
 ) -> Bool {
   (any suggestion in suggested {
-    suggestion.fix is some(fix) and tweak.effects == [fix.effect]
+    suggestion.proposal?.fix is some(fix) and tweak.effects == [fix.effect]
   })
     and every other in earlier {
       not is_same_name(other.name, tweak.name)
@@ -61,7 +61,7 @@ pub fn with_suggestions(game: Game, own: [Tweak], suggested: [Suggestion]) -> Li
 
   var listed = copy own
   for suggestion in suggested {
-    fix = suggestion.fix else continue
+    fix = suggestion.proposal?.fix else continue
     if find_alike(game.matchups, listed, fix.effect) is not none { continue }
 
     name = effect_name(fix.effect, game.names)

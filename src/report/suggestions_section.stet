@@ -5,14 +5,14 @@ import ../matchup_file { Game }
 import ../matchups { points_text }
 import ../numerals { is_percentage }
 import ../shares { Multiple, Shares, stands_for }
-import ../suggestions { Suggestion }
+import ../suggestions { Proposal, Suggestion }
 import ../tweak_list
 import ../tweaks { Tweak }
 import ./quoting { choice_text, names_choice }
 
 // The row has the faction and the kind. Then it has the name of the first tweak that makes the
-// change and the faction's rounded share after it, or else says that there's no such change. It
-// ends with a mark just if the suggestion is doubtful.
+// change, the faction's rounded share after it, and a mark just if it's doubtful. Or else it says
+// that there's no such change.
 spec fn shows_suggestion(
   row: [Text],
   suggestion: Suggestion,
@@ -20,21 +20,22 @@ spec fn shows_suggestion(
   game: Game,
   round_to: Multiple?,
 ) -> Bool {
-  (if suggestion.is_doubtful { row.size == 5 and row[4] == "*" } else { row.size == 4 })
+  row.size >= 4
     and suggestion.faction < game.names.size
     and row[0] == game.names[suggestion.faction]
     and row[1] == suggestion.kind.name
-    and if suggestion.fix is some(fix) {
-      (any at: Size {
-        tweak_list.is_first_alike(listed, at, fix.effect, game.matchups)
-          and names_choice(row[2], [at], listed)
-      })
+    and if suggestion.proposal is some(Proposal { fix, is_doubtful }) {
+      (if is_doubtful { row.size == 5 and row[4] == "*" } else { row.size == 4 })
+        and (any at: Size {
+          tweak_list.is_first_alike(listed, at, fix.effect, game.matchups)
+            and names_choice(row[2], [at], listed)
+        })
         and any rounded: Shares {
           stands_for(rounded, fix.mix, round_to)
             and is_percentage(row[3], rounded.mix.weight(suggestion.faction), rounded.places)
         }
     } else {
-      row[2] == "none" and row[3] == "-"
+      row.size == 4 and row[2] == "none" and row[3] == "-"
     }
 }
 
@@ -76,7 +77,7 @@ pub fn text(
 fn footnotes(goal: Goal, suggested: [Suggestion], round_to: Multiple?) -> Text {
   target = points_text(goal.share)
   var text = ""
-  if suggested.any(suggestion => suggestion.is_doubtful) {
+  if suggested.any(suggestion => suggestion.proposal?.is_doubtful == true) {
     text += "* Another equilibrium gives the faction less than {target}%.\n"
   }
 
@@ -89,7 +90,7 @@ fn footnotes(goal: Goal, suggested: [Suggestion], round_to: Multiple?) -> Text {
 
 // The share that's printed in the suggestion's row is below the target.
 fn looks_short(suggestion: Suggestion, goal: Goal, round_to: Multiple?) -> Bool {
-  fix = suggestion.fix else return false
+  fix = suggestion.proposal?.fix else return false
   goal.is_short(suggestion.faction, shares.round_equilibrium(fix.mix, round_to).mix)
 }
 
@@ -108,15 +109,15 @@ fn suggestion_row(
   claim shows_suggestion(result, suggestion, listed, game, round_to)
 
   var row: List<Text> = [game.names[suggestion.faction], suggestion.kind.name]
-  if suggestion.fix is some(fix) {
+  if suggestion.proposal is some(Proposal { fix, is_doubtful }) {
     at = tweak_list.find_alike(game.matchups, listed, fix.effect)
       else panic("every suggestion is listed")
     share = shares.round_equilibrium(fix.mix, round_to).share_text(suggestion.faction)
     row.append([choice_text(listed, [at]), share])
+    if is_doubtful { row.push("*") }
   } else {
     row.append(["none", "-"])
   }
 
-  if suggestion.is_doubtful { row.push("*") }
   row
 }

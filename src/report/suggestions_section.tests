@@ -55,7 +55,7 @@ test "a row is marked just when a plain search finds an equilibrium that's below
   var has_mark = false
   for at, suggestion in suggested {
     var is_doubtful = false
-    if suggestion.fix is some(fix) {
+    if suggestion.proposal?.fix is some(fix) {
       found = samples.coarse_equilibria(tweaks.apply(game.matchups, [fix.effect]))
       is_doubtful = found.any(deal => 100 * deal[suggestion.faction] < share * deal.sum())
     }
