@@ -1,12 +1,12 @@
 // Searches for the smallest changes that bring a faction up to the target share.
 import parallel
+import ./doubt { is_doubtful }
 import ./equilibrium
 import ./goals { Amount, Goal }
 import ./matchups { Matchups }
 import ./mixes { Mix }
 import ./theory { drives_nobody_out, is_widest_equilibrium }
 import ./tweaks { Effect }
-import ./worst_case { has_short_equilibrium }
 
 // The short faction gains against all the others, or one of them loses against all the rest, or it
 // gains against one of them.
@@ -87,7 +87,7 @@ spec fn are_wanted(wanted: [(Size, Kind)], before: Mix, goal: Goal, faction_coun
 
 spec fn is_marked_truly(proposal: Proposal, faction: Size, matchups: Matchups, goal: Goal) -> Bool {
   if tweaks.apply(matchups, [proposal.fix.effect]) returns tweaked {
-    return proposal.is_doubtful == has_short_equilibrium(faction, tweaked, goal)
+    return proposal.is_doubtful == is_doubtful(faction, tweaked, goal)
   }
 
   false
@@ -132,7 +132,7 @@ fn propose(fix: Fix, faction: Size, matchups: Matchups, goal: Goal) -> Proposal 
   claim result.fix == fix and is_marked_truly(result, faction, matchups, goal)
 
   tweaked = tweaks.apply(matchups, [fix.effect]) catch _ { panic("a fix keeps the rates in range") }
-  Proposal { fix, is_doubtful: worst_case.can_fall_short(faction, tweaked, goal) }
+  Proposal { fix, is_doubtful: doubt.exists(faction, tweaked, goal) }
 }
 
 // A larger change may fail where a smaller one works, so no size can be skipped by bisecting.

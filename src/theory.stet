@@ -57,21 +57,22 @@ pub spec fn is_best_reply(faction: Int, opponents: Mix, matchups: Matchups) -> B
   }
 }
 
-// Against each faction, the opponents' lead is at least `stake` times the amount by which a mix of
-// just that faction would leave this one below the target, which is in a Rate's units.
+// Against each faction, the opponents' lead is at least `target_weight` times its deficit. That's
+// how far a mix of just that faction would leave this one below the target, which is in a Rate's
+// units. doubt.stet says where such opponents come from.
 pub spec fn forces_share(
   opponents: Mix,
-  stake: Int,
+  target_weight: Int,
   faction: Int,
   target: Int,
   matchups: Matchups,
 ) -> Bool {
   opponents.weights.size == matchups.rates.size
-    and stake > 0
+    and target_weight > 0
     and every played in 0..matchups.rates.size {
       share = if played == faction { 2 * even.units } else { 0 }
       opponents.wins(matchups, played) - opponents.total.value() * even.units
-        >= stake * (target - share)
+        >= target_weight * (target - share)
     }
 }
 
@@ -211,44 +212,44 @@ pub proof fn beaten_is_not_worth_playing(witness: Mix, faction: Int, matchups: M
 // The opponents would beat a mix that left the faction below the target.
 pub proof fn equilibrium_has_forced_share(
   opponents: Mix,
-  stake: Int,
+  target_weight: Int,
   faction: Size,
   target: Int,
   mix: Mix,
   matchups: Matchups,
 ) {
-  require forces_share(opponents, stake, faction, target, matchups)
+  require forces_share(opponents, target_weight, faction, target, matchups)
   require is_equilibrium(mix, matchups)
   claim 2 * even.units * mix.weight(faction) >= target * mix.total.value()
 
   spec size = matchups.rates.size
   wins_add_up(mix, opponents, matchups)
   wins_at_least_half(mix, opponents, matchups, size)
-  lead_covers_shortfall(opponents, stake, faction, target, mix, matchups, size)
+  lead_covers_deficit(opponents, target_weight, faction, target, mix, matchups, size)
   weights_add_up(mix)
 }
 
-proof fn lead_covers_shortfall(
+proof fn lead_covers_deficit(
   opponents: Mix,
-  stake: Int,
+  target_weight: Int,
   faction: Size,
   target: Int,
   mix: Mix,
   matchups: Matchups,
   count: Int,
 ) {
-  require forces_share(opponents, stake, faction, target, matchups)
+  require forces_share(opponents, target_weight, faction, target, matchups)
   require 0 <= count <= matchups.rates.size
 
   spec weight = weight_of_first(mix, count)
   spec share = if faction < count { 2 * even.units * mix.weight(faction) } else { 0 }
   claim wins_against(opponents, mix, matchups, count)
       - opponents.total.value() * even.units * weight
-    >= stake * (target * weight - share)
+    >= target_weight * (target * weight - share)
 
   if count > 0 {
     spec last = count - 1
-    lead_covers_shortfall(opponents, stake, faction, target, mix, matchups, last)
+    lead_covers_deficit(opponents, target_weight, faction, target, mix, matchups, last)
     prove weight == weight_of_first(mix, last) + mix.weight(last)
     prove wins_against(opponents, mix, matchups, count)
       == wins_against(opponents, mix, matchups, last)

@@ -5,17 +5,17 @@ import ./samples { Edge, matchups_from, mix_of, tied_matchups }
 test "exactly the target isn't less" {
   // The only equilibrium gives the second faction half.
   cycle = matchups_from(3, [60, 30, 60])
-  expect not can_fall_short(1, cycle, Goal { share: 50 })
-  expect can_fall_short(1, cycle, Goal { share: 50.000000000000001 })
+  expect not exists(1, cycle, Goal { share: 50 })
+  expect exists(1, cycle, Goal { share: 50.000000000000001 })
 
   // The first two tie, and the third beats any mix in which the first has less than a quarter.
   range = matchups_from(3, [50, 65, 45])
-  expect not can_fall_short(0, range, Goal { share: 25 })
-  expect can_fall_short(0, range, Goal { share: 25.000000000000001 })
-  expect can_fall_short(1, range, Goal { share: 0.000000000000001 })
+  expect not exists(0, range, Goal { share: 25 })
+  expect exists(0, range, Goal { share: 25.000000000000001 })
+  expect exists(1, range, Goal { share: 0.000000000000001 })
 }
 
-test "the check rejects opponents that don't beat every short mix, and a stake of 0" {
+test "the check rejects opponents that don't beat every short mix, and a target with no weight" {
   (range, goal) = (matchups_from(3, [50, 65, 45]), Goal { share: 25 })
   (one, zero) = (Integer.from_int(1), Integer.from_int(0))
   expect rules_out(mix_of([2, 0, 5]), one, 0, range, goal)
@@ -34,6 +34,6 @@ test "any table and target have an answer that passes a check" (
   share: Amount,
 ) {
   for table in [matchups_from(size, rates), tied_matchups(size, edges)] {
-    for faction in 0..size { _ = can_fall_short(faction, table, Goal { share }) }
+    for faction in 0..size { _ = exists(faction, table, Goal { share }) }
   }
 }
