@@ -1,7 +1,9 @@
 // These tests run the real main on a simulated machine.
 import server/scenarios { CommandResult, run_command, start_command, write_file }
-
-fn with_tool(scene: fn()) { scenarios.run(main, autostart: false, scene) }
+import ./end_to_end/helpers { expect_report, opening, run_on, with_tool }
+import ./end_to_end/tables {
+  a_beats_all, a_beats_b, even_cycle, example_matchups, example_tweaks, four_factions, rare_elves,
+}
 
 test "a table that doesn't add up is refused, and no report is printed" with scenarios {
   with_tool(() => {
@@ -29,9 +31,6 @@ test "prints the equilibrium" with scenarios {
     expect result.exit_code == 0 and result.stdout.contains("\nB        100.0%")
   })
 }
-
-const example_matchups: [u8] = embed "../examples/matchups.csv"
-const example_tweaks: [u8] = embed "../examples/tweaks.csv"
 
 test "ranks the example's tweaks, and shows the best one's mix" with scenarios {
   with_tool(() => {
@@ -76,16 +75,10 @@ test "a reader that goes away, as head does, ends the tool with 141" with scenar
   })
 }
 
-// Runs the tool on two factions, of which the second is 5 points behind.
-fn run_on_pair(options: Str) -> CommandResult {
-  write_file("pair.csv", ",A,B\nA,,55\nB,45,\n")
-  run_command("pair.csv {options}")
-}
-
 test "the search's options need --suggest, even at their defaults" with scenarios {
   with_tool(() => {
     for options in ["--share 5", "--step 0.5", "--limit 10", "--keep"] {
-      result = run_on_pair(options)
+      result = run_on(a_beats_b, options)
       expect result.exit_code == 2 and result.stdout == ""
       expect result.stderr.contains("need --suggest")
     }
@@ -97,7 +90,7 @@ test "a number that's out of range, or too few or too many sizes, exits with 2" 
     numbers = ["0", "-1", "100.000000000000001", "5.0000000000000001", "1e9", "five", "''"]
     wrong = ["--share", "--step", "--limit"].flat_map(name => numbers.map(each => "{name} {each}"))
     for options in wrong + ["--step 10.5", "--limit 0.4", "--step 0.1 --limit 20.1", "--top 0"] {
-      result = run_on_pair("--suggest {options}")
+      result = run_on(a_beats_b, "--suggest {options}")
       expect result.exit_code == 2 and result.stdout == ""
     }
   })
@@ -110,18 +103,10 @@ test "the numbers are written as in the tables, and may allow 1 size or 200" wit
       ("--share ' 2.50 % ' --limit 100%", "2.5%, in steps of 0.5 up to 100:"),
       ("--step 5e-2 --limit 10.04", "5%, in steps of 0.05 up to 10.04:"),
     ] {
-      expect run_on_pair("--suggest {options}").stdout.contains("at least {wording}\n")
+      expect run_on(a_beats_b, "--suggest {options}").stdout.contains("at least {wording}\n")
     }
   })
 }
-
-const four_factions = """
-  Faction,Knights,Raiders,Mages,Swarm
-  Knights,50,60,42,56
-  Raiders,40,50,62,51
-  Mages,58,38,50,46
-  Swarm,44,49,54,50
-  """
 
 test "a suggestion that's named like a different tweak is refused, with no report" with scenarios {
   with_tool(() => {
@@ -132,14 +117,6 @@ test "a suggestion that's named like a different tweak is refused, with no repor
       stderr: "balance: the suggestion Swarm +1.5 has the same name as a different tweak\n",
     }
   })
-}
-
-// Checks that the report is the one without --suggest, and then these sections.
-fn expect_suggested(table: [u8], arguments: Str, sections: Str) {
-  write_file("matchups.csv", table)
-  plain = run_command("matchups.csv").stdout
-  expect run_command("matchups.csv {arguments}")
-    == CommandResult { exit_code: 0, stdout: plain + "\n" + sections }
 }
 
 test "suggests a change of each kind, and ranks them alone and in pairs" with scenarios {
@@ -167,7 +144,7 @@ test "suggests a change of each kind, and ranks them alone and in pairs" with sc
       No tweak or pair widens the set of factions worth playing.
 
       """
-    expect_suggested(four_factions, "--suggest", sections)
+    expect_report(four_factions, "--suggest", opening(four_factions) + sections)
   })
 }
 
@@ -210,7 +187,11 @@ test "suggestions are paired with the designer's tweaks, and one of those can st
       14.1% Knights + 25.8% Raiders + 9.6% Mages + 30.3% Swarm + 20.2% Golems
 
       """
-    expect_suggested(example_matchups, "tweaks.csv --suggest --step 1 --top 4", sections)
+    expect_report(
+      example_matchups,
+      "tweaks.csv --suggest --step 1 --top 4",
+      opening(example_matchups) + sections,
+    )
   })
 }
 
@@ -252,13 +233,12 @@ test "with --keep, and with --top but no tweaks" with scenarios {
       8.9% Knights + 40.3% Raiders + 1.6% Mages + 9.7% Swarm + 39.5% Traders
 
       """
-    expect_suggested(table, "--suggest --keep --step 1 --limit 6 --top 3", sections)
+    expect_report(table, "--suggest --keep --step 1 --limit 6 --top 3", opening(table) + sections)
   })
 }
 
 test "a faction that's worth playing is short if it's below the target" with scenarios {
   with_tool(() => {
-    table = "Faction,Elves,Orcs,Dwarves\nElves,50,70,30\nOrcs,30,50,51\nDwarves,70,49,50"
     sections = """
       SUGGESTIONS
 
@@ -277,7 +257,7 @@ test "a faction that's worth playing is short if it's below the target" with sce
       No tweak or pair widens the set of factions worth playing.
 
       """
-    expect_suggested(table, "--suggest --limit 3.2", sections)
+    expect_report(rare_elves, "--suggest --limit 3.2", opening(rare_elves) + sections)
   })
 }
 
@@ -306,7 +286,7 @@ test "suggestions that change the table alike are ranked once" with scenarios {
       Other mixes are equilibria too. This is the most even one.
 
       """
-    expect_suggested(table, "--suggest --share 50.0%", sections)
+    expect_report(table, "--suggest --share 50.0%", opening(table) + sections)
   })
 }
 
@@ -340,13 +320,12 @@ test "a change that takes a rate past 100% isn't suggested" with scenarios {
       Other mixes are equilibria too. This is the most even one.
 
       """
-    expect_suggested(table, "--suggest --step 2 --limit 8", sections)
+    expect_report(table, "--suggest --step 2 --limit 8", opening(table) + sections)
   })
 }
 
 test "when nobody is short, there's nothing to rank" with scenarios {
   with_tool(() => {
-    table = "Faction,Elves,Orcs,Dwarves\nElves,50,60,40\nOrcs,40,50,60\nDwarves,60,40,50"
     sections = """
       SUGGESTIONS
 
@@ -357,50 +336,28 @@ test "when nobody is short, there's nothing to rank" with scenarios {
       No tweaks are listed.
 
       """
-    expect_suggested(table, "--suggest", sections)
+    expect_report(even_cycle, "--suggest", opening(even_cycle) + sections)
   })
 }
 
 test "--round takes only its eight numbers, written as in the tables" with scenarios {
   with_tool(() => {
     for number in ["1", "2", "4", "5", "10", "20", "25", "50", "5.0", "+2.5e1", "' 10 % '"] {
-      result = run_on_pair("--round {number}")
+      result = run_on(a_beats_b, "--round {number}")
       expect result.exit_code == 0 and result.stdout.contains("\nTotal     100%\n")
     }
 
     for number in ["3", "2.5", "0", "-5", "100", "0.5", "5.000000000000001", "1e9", "five", "''"] {
-      result = run_on_pair("--round {number}")
+      result = run_on(a_beats_b, "--round {number}")
       expect result.exit_code == 2 and result.stdout == ""
       expect result.stderr.contains("--round")
     }
   })
 }
 
-fn expect_report(table: [u8], arguments: Str, report: Str) {
-  write_file("matchups.csv", table)
-  expect run_command("matchups.csv {arguments}") == CommandResult { exit_code: 0, stdout: report }
-}
-
 test "--round applies to the equilibrium, the blends and the best tweak's mix" with scenarios {
   with_tool(() => {
-    table = """
-      Faction,Knights,Raiders,Mages,Swarm,Traders,Golems
-      Knights,50,60,42,56,58,55
-      Raiders,40,50,62,51,54,47
-      Mages,58,38,50,46,52,63
-      Swarm,44,49,54,50,55,48
-      Traders,42,46,48,45,50,46
-      Golems,45,53,37,52,54,50
-      """
-    tweaks = """
-      tweak,faction,opponent,change
-      Faster hatching,Swarm,*,2
-      Golem wards,Golems,Mages,6
-      Golem wards,Golems,Knights,3
-      Cheaper caravans,Traders,*,4
-      Costlier horses,Knights,*,-4
-      """
-    write_file("tweaks.csv", tweaks)
+    write_file("tweaks.csv", example_tweaks)
     report = """
       EQUILIBRIUM
 
@@ -462,18 +419,12 @@ test "--round applies to the equilibrium, the blends and the best tweak's mix" w
       25% Knights + 15% Raiders + 10% Mages + 25% Swarm + 25% Traders
 
       """
-    expect_report(table, "tweaks.csv --top 3 --round 5", report)
+    expect_report(example_matchups, "tweaks.csv --top 3 --round 5", report)
   })
 }
 
 test "with --round, a tie for the spare step goes to the earlier faction" with scenarios {
   with_tool(() => {
-    table = """
-      Faction,Elves,Orcs,Dwarves
-      Elves,50,60,40
-      Orcs,40,50,60
-      Dwarves,60,40,50
-      """
     report = """
       EQUILIBRIUM
 
@@ -492,7 +443,7 @@ test "with --round, a tie for the spare step goes to the earlier faction" with s
       No faction is outclassed by a blend of the others.
 
       """
-    expect_report(table, "--round 10%", report)
+    expect_report(even_cycle, "--round 10%", report)
   })
 }
 
@@ -664,11 +615,6 @@ test "--round applies to the suggestions' shares" with scenarios {
 
 test "the mix that ends the ranking says so if it isn't the only equilibrium" with scenarios {
   with_tool(() => {
-    table = """
-      F,A,B
-      A,-,55
-      B,45,-
-      """
     tweaks = """
       tweak,faction,opponent,change
       Sharper axes,B,A,+5
@@ -704,7 +650,7 @@ test "the mix that ends the ranking says so if it isn't the only equilibrium" wi
       Other mixes are equilibria too. This is the most even one.
 
       """
-    expect_report(table, "tweaks.csv", report)
+    expect_report(a_beats_b, "tweaks.csv", report)
   })
 }
 
@@ -773,13 +719,6 @@ test "a suggestion is marked if another equilibrium gives its faction too little
 test "with --keep, the report ends with the best that keeps everyone, even past --top"
     with scenarios {
   with_tool(() => {
-    table = """
-      F,A,B,C,D
-      A,-,53,53,54
-      B,47,-,49,45
-      C,47,51,-,58
-      D,46,55,42,-
-      """
     report = """
       EQUILIBRIUM
 
@@ -832,20 +771,13 @@ test "with --keep, the report ends with the best that keeps everyone, even past 
       36.4% A + 36.3% C + 27.3% D
 
       """
-    expect_report(table, "--suggest --keep --top 1", report)
+    expect_report(a_beats_all, "--suggest --keep --top 1", report)
   })
 }
 
 test "with --keep, the report says if every tweak that widens the set drives someone out"
     with scenarios {
   with_tool(() => {
-    table = """
-      F,A,B,C,D
-      A,-,53,53,54
-      B,47,-,49,45
-      C,47,51,-,58
-      D,46,55,42,-
-      """
     tweaks = """
       tweak,faction,opponent,change
       Rework B,B,*,+3
@@ -899,7 +831,7 @@ test "with --keep, the report says if every tweak that widens the set drives som
       Every tweak or pair that widens the set drives a faction out.
 
       """
-    expect_report(table, "tweaks.csv --suggest --keep --limit 1", report)
+    expect_report(a_beats_all, "tweaks.csv --suggest --keep --limit 1", report)
   })
 }
 
@@ -1006,12 +938,6 @@ test "the report says why a suggestion that works shows 0%" with scenarios {
 
 test "without --round too, it says why a share shows below the target" with scenarios {
   with_tool(() => {
-    table = """
-      Faction,Elves,Orcs,Dwarves
-      Elves,50,70,30
-      Orcs,30,50,51
-      Dwarves,70,49,50
-      """
     report = """
       EQUILIBRIUM
 
@@ -1048,17 +974,18 @@ test "without --round too, it says why a share shows below the target" with scen
       No tweak or pair widens the set of factions worth playing.
 
       """
-    expect_report(table, "--suggest --share 7.31 --limit 3", report)
+    expect_report(rare_elves, "--suggest --share 7.31 --limit 3", report)
   })
 }
 
 test "the smallest step with a large limit is refused for its sizes" with scenarios {
   with_tool(() => {
     for limit in [72, 73, 100] {
-      expect run_on_pair("--suggest --step 0.000000000000001 --limit {limit}") == CommandResult {
-        exit_code: 2,
-        stderr: "balance: --step and --limit must allow from 1 to 200 sizes (see --help)\n",
-      }
+      expect run_on(a_beats_b, "--suggest --step 0.000000000000001 --limit {limit}")
+        == CommandResult {
+          exit_code: 2,
+          stderr: "balance: --step and --limit must allow from 1 to 200 sizes (see --help)\n",
+        }
     }
   })
 }
