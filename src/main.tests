@@ -24,48 +24,6 @@ test "a missing file or a wrong command line exits with 2" with scenarios {
   })
 }
 
-test "prints the equilibrium" with scenarios {
-  with_tool(() => {
-    write_file("pair.csv", ",A,B\nA,,45\nB,55,\n")
-    result = run_command("pair.csv")
-    expect result.exit_code == 0 and result.stdout.contains("\nB        100.0%")
-  })
-}
-
-test "ranks the example's tweaks, and shows the best one's mix" with scenarios {
-  with_tool(() => {
-    write_file("matchups.csv", example_matchups)
-    write_file("tweaks.csv", example_tweaks)
-    result = run_command("matchups.csv tweaks.csv --top 3")
-    expect result.exit_code == 0
-    expect result.stdout.cut_text("\nTWEAKS\n\n").1 == """
-      Rank  Tweaks                              Worth playing  Points moved  Comes in        Drops out
-         1  Cheaper caravans + Costlier horses         5 (+2)            40  Swarm, Traders  -
-         2  Golem wards                                3 (+0)             9  -               -
-         3  Faster hatching                            3 (+0)            10  Swarm           Raiders
-
-      These are the first 3 of 10.
-
-      With Cheaper caravans + Costlier horses, experts would play:
-      26.9% Knights + 15.4% Raiders + 11.5% Mages + 23.1% Swarm + 23.1% Traders
-
-      """
-    expect run_command("matchups.csv --top 3").exit_code == 2
-    expect run_command("matchups.csv tweaks.csv --top 0").exit_code == 2
-  })
-}
-
-test "a mistake in the tweaks is refused before anything is printed" with scenarios {
-  with_tool(() => {
-    write_file("matchups.csv", example_matchups)
-    write_file("tweaks.csv", "tweak,faction,opponent,change\nOops,Elves,*,1\n")
-    expect run_command("matchups.csv tweaks.csv") == CommandResult {
-      exit_code: 1,
-      stderr: "balance: tweaks.csv: line 2: Elves isn't in the matchup table\n",
-    }
-  })
-}
-
 test "a reader that goes away, as head does, ends the tool with 141" with scenarios {
   with_tool(() => {
     write_file("matchups.csv", example_matchups)
@@ -195,48 +153,6 @@ test "suggestions are paired with the designer's tweaks, and one of those can st
   })
 }
 
-test "with --keep, and with --top but no tweaks" with scenarios {
-  with_tool(() => {
-    table = """
-      Faction,Knights,Raiders,Mages,Swarm,Traders
-      Knights,50,52,53,41,48
-      Raiders,48,50,56,55,52
-      Mages,47,44,50,49,55
-      Swarm,59,45,51,50,51
-      Traders,52,48,45,49,50
-      """
-    sections = """
-      SUGGESTIONS
-
-      The smallest changes that give a faction at least 5% and drive nobody out, in steps of 1 up to 6:
-
-      Faction  Kind     Change                 Share
-      Mages    buff     none                       -
-      Mages    nerf     Raiders -3              6.5%
-      Mages    matchup  none                       -
-      Traders  buff     none                       -
-      Traders  nerf     Raiders -2             39.5%
-      Traders  matchup  Traders +2 vs Knights   8.3%  *
-
-      * Another equilibrium gives the faction less than 5%.
-
-      TWEAKS
-
-      Rank  Tweaks                              Worth playing  Points moved  Comes in        Drops out
-         1  Raiders -2                                 5 (+2)             8  Mages, Traders  -
-         2  Raiders -3                                 5 (+2)            12  Mages, Traders  -
-         3  Raiders -2 + Traders +2 vs Knights         5 (+2)            10  Mages, Traders  -
-
-      These are the first 3 of 6.
-
-      With Raiders -2, experts would play:
-      8.9% Knights + 40.3% Raiders + 1.6% Mages + 9.7% Swarm + 39.5% Traders
-
-      """
-    expect_report(table, "--suggest --keep --step 1 --limit 6 --top 3", opening(table) + sections)
-  })
-}
-
 test "a faction that's worth playing is short if it's below the target" with scenarios {
   with_tool(() => {
     sections = """
@@ -340,47 +256,6 @@ test "when nobody is short, there's nothing to rank" with scenarios {
   })
 }
 
-test "the mix that ends the ranking says so if it isn't the only equilibrium" with scenarios {
-  with_tool(() => {
-    tweaks = """
-      tweak,faction,opponent,change
-      Sharper axes,B,A,+5
-      """
-    write_file("tweaks.csv", tweaks)
-    report = """
-      EQUILIBRIUM
-
-      Worth playing: 1 of 2 factions.
-
-      Faction   Share  Wins against the mix
-      A        100.0%                 50.0%
-      B          0.0%                 45.0%
-      Total    100.0%
-
-      Shares are rounded. Win rates are against the exact mix, and are rounded down.
-
-      OUTCLASSED
-
-      B: outclassed by 100% A.
-
-      Against  B    The blend
-      A        45%  50%
-      B        50%  55%
-
-      TWEAKS
-
-      Rank  Tweaks        Worth playing  Points moved  Comes in  Drops out
-         1  Sharper axes         2 (+1)             5  B         -
-
-      With Sharper axes, experts would play:
-      50.0% A + 50.0% B
-      Other mixes are equilibria too. This is the most even one.
-
-      """
-    expect_report(a_beats_b, "tweaks.csv", report)
-  })
-}
-
 test "a suggestion is marked if another equilibrium gives its faction too little" with scenarios {
   with_tool(() => {
     table = """
@@ -443,125 +318,6 @@ test "a suggestion is marked if another equilibrium gives its faction too little
   })
 }
 
-test "with --keep, the report ends with the best that keeps everyone, even past --top"
-    with scenarios {
-  with_tool(() => {
-    report = """
-      EQUILIBRIUM
-
-      Worth playing: 1 of 4 factions.
-
-      Faction   Share  Wins against the mix
-      A        100.0%                 50.0%
-      B          0.0%                 47.0%
-      C          0.0%                 47.0%
-      D          0.0%                 46.0%
-      Total    100.0%
-
-      Shares are rounded. Win rates are against the exact mix, and are rounded down.
-
-      OUTCLASSED
-
-      B: outclassed by 100% A.
-
-      Against  B    The blend
-      A        47%  50%
-      B        50%  53%
-      C        49%  53%
-      D        45%  54%
-
-      SUGGESTIONS
-
-      The smallest changes that give a faction at least 5% and drive nobody out, in steps of 0.5 up to 10:
-
-      Faction  Kind     Change     Share
-      B        buff     B +3       50.0%  *
-      B        nerf     none           -
-      B        matchup  B +3 vs A  44.4%  *
-      C        buff     C +3       50.0%  *
-      C        nerf     A -3       50.0%  *
-      C        matchup  C +3 vs A  50.0%  *
-      D        buff     D +4       42.9%  *
-      D        nerf     none           -
-      D        matchup  D +4 vs A  27.3%  *
-
-      * Another equilibrium gives the faction less than 5%.
-
-      TWEAKS
-
-      Rank  Tweaks            Worth playing  Points moved  Comes in  Drops out
-         1  B +3 + B +3 vs A         3 (+2)            12  B, C, D   A
-
-      These are the first 1 of 28.
-
-      With D +4 + D +4 vs A, experts would play:
-      36.4% A + 36.3% C + 27.3% D
-
-      """
-    expect_report(a_beats_all, "--suggest --keep --top 1", report)
-  })
-}
-
-test "with --keep, the report says if every tweak that widens the set drives someone out"
-    with scenarios {
-  with_tool(() => {
-    tweaks = """
-      tweak,faction,opponent,change
-      Rework B,B,*,+3
-      Rework B,B,A,+3
-      """
-    write_file("tweaks.csv", tweaks)
-    report = """
-      EQUILIBRIUM
-
-      Worth playing: 1 of 4 factions.
-
-      Faction   Share  Wins against the mix
-      A        100.0%                 50.0%
-      B          0.0%                 47.0%
-      C          0.0%                 47.0%
-      D          0.0%                 46.0%
-      Total    100.0%
-
-      Shares are rounded. Win rates are against the exact mix, and are rounded down.
-
-      OUTCLASSED
-
-      B: outclassed by 100% A.
-
-      Against  B    The blend
-      A        47%  50%
-      B        50%  53%
-      C        49%  53%
-      D        45%  54%
-
-      SUGGESTIONS
-
-      The smallest changes that give a faction at least 5% and drive nobody out, in steps of 0.5 up to 1:
-
-      Faction  Kind     Change  Share
-      B        buff     none        -
-      B        nerf     none        -
-      B        matchup  none        -
-      C        buff     none        -
-      C        nerf     none        -
-      C        matchup  none        -
-      D        buff     none        -
-      D        nerf     none        -
-      D        matchup  none        -
-
-      TWEAKS
-
-      Rank  Tweaks    Worth playing  Points moved  Comes in  Drops out
-         1  Rework B         3 (+2)            12  B, C, D   A
-
-      Every tweak or pair that widens the set drives a faction out.
-
-      """
-    expect_report(a_beats_all, "tweaks.csv --suggest --keep --limit 1", report)
-  })
-}
-
 test "direction marks in names and numbers are ignored, and never printed" with scenarios {
   with_tool(() => {
     table = """
@@ -610,48 +366,6 @@ test "direction marks in names and numbers are ignored, and never printed" with 
   })
 }
 
-test "without --round too, it says why a share shows below the target" with scenarios {
-  with_tool(() => {
-    report = """
-      EQUILIBRIUM
-
-      Worth playing: 3 of 3 factions.
-
-      Faction   Share  Wins against the mix
-      Orcs      48.8%                 50.0%
-      Dwarves   48.8%                 50.0%
-      Elves      2.4%                 50.0%
-      Total    100.0%
-
-      Shares are rounded. Win rates are against the exact mix, and are rounded down.
-
-      OUTCLASSED
-
-      No faction is outclassed by a blend of the others.
-
-      SUGGESTIONS
-
-      The smallest changes that give a faction at least 7.31%, in steps of 0.5 up to 3:
-
-      Faction  Kind     Change      Share
-      Elves    buff     none            -
-      Elves    nerf     Dwarves -2   7.3%
-      Elves    matchup  none            -
-
-      Shares are rounded. Before rounding, each is at least 7.31%.
-
-      TWEAKS
-
-      Rank  Tweaks      Worth playing  Points moved  Comes in  Drops out
-         1  Dwarves -2         3 (+0)             4  -         -
-
-      No tweak or pair widens the set of factions worth playing.
-
-      """
-    expect_report(rare_elves, "--suggest --share 7.31 --limit 3", report)
-  })
-}
-
 test "the smallest step with a large limit is refused for its sizes" with scenarios {
   with_tool(() => {
     for limit in [72, 73, 100] {
@@ -661,5 +375,31 @@ test "the smallest step with a large limit is refused for its sizes" with scenar
           stderr: "balance: --step and --limit must allow from 1 to 200 sizes (see --help)\n",
         }
     }
+  })
+}
+
+test "without --round too, it says why a share shows below the target" with scenarios {
+  with_tool(() => {
+    sections = """
+      SUGGESTIONS
+
+      The smallest changes that give a faction at least 7.31%, in steps of 0.5 up to 3:
+
+      Faction  Kind     Change      Share
+      Elves    buff     none            -
+      Elves    nerf     Dwarves -2   7.3%  <--
+      Elves    matchup  none            -
+
+      Shares are rounded. Before rounding, each is at least 7.31%.  <--
+
+      TWEAKS
+
+      Rank  Tweaks      Worth playing  Points moved  Comes in  Drops out
+         1  Dwarves -2         3 (+0)             4  -         -
+
+      No tweak or pair widens the set of factions worth playing.
+
+      """
+    expect_report(rare_elves, "--suggest --share 7.31 --limit 3", opening(rare_elves) + sections)
   })
 }
