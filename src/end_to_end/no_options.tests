@@ -92,3 +92,65 @@ test "a faction with a small share is worth playing" with scenarios {
     expect_report(rare_elves, "", report)
   })
 }
+
+test "a share gets a second decimal place if it would otherwise show as 0" with scenarios {
+  with_tool(() => {
+    table = """
+      Faction,Elves,Orcs,Dwarves
+      Elves,-,90,10
+      Orcs,10,-,50.02
+      Dwarves,90,49.98,-
+      """
+    report = """
+      EQUILIBRIUM
+
+      Worth playing: 3 of 3 factions.
+
+      Faction    Share  Wins against the mix
+      Orcs      49.99%                 50.0%
+      Dwarves   49.99%                 50.0%
+      Elves      0.02%                 50.0%  <--
+      Total    100.00%
+
+      Shares are rounded. Win rates are against the exact mix, and are rounded down.
+
+      OUTCLASSED
+
+      No faction is outclassed by a blend of the others.
+
+      """
+    expect_report(table, "", report)
+  })
+}
+
+test "a faction that only breaks even isn't worth playing, and the report says why" with scenarios {
+  with_tool(() => {
+    table = """
+      Faction,Elves,Orcs,Dwarves
+      Elves,-,50,40
+      Orcs,50,-,60
+      Dwarves,60,40,-
+      """
+    report = """
+      EQUILIBRIUM
+
+      Worth playing: 2 of 3 factions.
+
+      Faction   Share  Wins against the mix
+      Elves     50.0%                 50.0%
+      Orcs      50.0%                 50.0%
+      Dwarves    0.0%                 50.0%
+      Total    100.0%
+
+      Shares are rounded. Win rates are against the exact mix, and are rounded down.
+      Other mixes are equilibria too. This is the most even one.  <--
+      Dwarves can break even against this mix, but any mix with Dwarves can be beaten.  <--
+
+      OUTCLASSED
+
+      No faction is outclassed by a blend of the others.
+
+      """
+    expect_report(table, "", report)
+  })
+}

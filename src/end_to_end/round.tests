@@ -328,3 +328,41 @@ test "the report says why a suggestion that works shows 0%" with scenarios {
     expect_report(four_factions, "--suggest --keep --top 2 --round 50", report)
   })
 }
+
+test "a blend keeps finer shares if round ones would cost it its lead" with scenarios {
+  with_tool(() => {
+    table = """
+      F,A,B,C,D
+      A,-,46,44,58
+      B,54,-,40,46
+      C,56,60,-,43
+      D,42,54,57,-
+      """
+    report = """
+      EQUILIBRIUM
+
+      Worth playing: 3 of 4 factions.
+
+      Faction  Share  Wins against the mix
+      C          40%                 50.0%
+      A          30%                 50.0%
+      D          30%                 50.0%
+      B           0%                 46.3%
+      Total     100%
+
+      Shares are rounded. Win rates are against the exact mix, and are rounded down.
+
+      OUTCLASSED
+
+      B: outclassed by 24% A + 76% C.  <--
+
+      Against  B    The blend
+      A        54%  54.56%
+      B        50%  56.64%
+      C        40%  48.56%
+      D        46%  46.6%
+
+      """
+    expect_report(table, "--round 10", report)
+  })
+}

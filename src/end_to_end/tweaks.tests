@@ -31,6 +31,53 @@ test "--top needs something to rank, and at least one row" with scenarios {
   })
 }
 
+test "--top never hides a pair that couldn't be ranked" with scenarios {
+  with_tool(() => {
+    table = """
+      F,A,B
+      A,-,50
+      B,50,-
+      """
+    tweaks = """
+      tweak,faction,opponent,change
+      Longer bows,A,B,+26
+      Thinner hides,B,*,-25
+      """
+    write_file("tweaks.csv", tweaks)
+    report = """
+      EQUILIBRIUM
+
+      Worth playing: 2 of 2 factions.
+
+      Faction   Share  Wins against the mix
+      A         50.0%                 50.0%
+      B         50.0%                 50.0%
+      Total    100.0%
+
+      Shares are rounded. Win rates are against the exact mix, and are rounded down.
+      Other mixes are equilibria too. This is the most even one.
+
+      OUTCLASSED
+
+      No faction is outclassed by a blend of the others.
+
+      TWEAKS
+
+      Rank  Tweaks         Worth playing  Points moved  Comes in  Drops out
+         1  Thinner hides         1 (-1)            25  -         B
+
+      These are the first 1 of 2.
+
+      Not ranked, since no such win rate exists:
+      With Longer bows + Thinner hides, A would win 101% against B.  <--
+
+      No tweak or pair widens the set of factions worth playing.
+
+      """
+    expect_report(table, "tweaks.csv --top 1", report)
+  })
+}
+
 test "the mix that ends the ranking says so if it isn't the only equilibrium" with scenarios {
   with_tool(() => {
     tweaks = """
@@ -50,6 +97,42 @@ test "the mix that ends the ranking says so if it isn't the only equilibrium" wi
 
       """
     expect_report(a_beats_b, "tweaks.csv", opening(a_beats_b) + sections)
+  })
+}
+
+test "a * row adds to the tweak's other rows, even one from the other side" with scenarios {
+  with_tool(() => {
+    tweaks = """
+      tweak,faction,opponent,change
+      Rework,B,*,+3
+      Rework,A,B,-3
+      """
+    write_file("tweaks.csv", tweaks)
+    sections = """
+      TWEAKS
+
+      Rank  Tweaks  Worth playing  Points moved  Comes in  Drops out
+         1  Rework         1 (+0)             6  B         A  <--
+
+      No tweak or pair widens the set of factions worth playing.
+
+      """
+    expect_report(a_beats_b, "tweaks.csv", opening(a_beats_b) + sections)
+  })
+}
+
+test "a tweak that names a matchup from both sides is refused" with scenarios {
+  with_tool(() => {
+    tweaks = """
+      tweak,faction,opponent,change
+      Rework,B,A,+3
+      Rework,A,B,-3
+      """
+    write_file("tweaks.csv", tweaks)
+    expect run_on(a_beats_b, "tweaks.csv") == CommandResult {
+      exit_code: 1,
+      stderr: "balance: tweaks.csv: line 3: Rework already has a change for A against B\n",
+    }
   })
 }
 
