@@ -35,7 +35,7 @@ These are the ones that neither SPEC.md nor README.md gives.
   15th decimal place is refused, not rounded.
 - Every matchup that doesn't add up is reported at once. Other mistakes are reported one at a time.
 - A tweak is refused if it names a matchup twice, from either side, has two `*` rows for a faction, or
-  takes a rate outside 0 to 100. A `*` row adds to the tweak's other rows.
+  takes a rate outside 0 to 100.
 
 ### The answers
 - The most even equilibrium is the one whose smallest share is as large as it can be, then its next
