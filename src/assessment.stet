@@ -67,6 +67,7 @@ fn advise(matchups: Matchups, before: Mix, candidates: [Candidate], must_keep: B
   for at, candidate in candidates {
     invariant every earlier in candidates[..at] { not is_advisable(earlier, matchups, must_keep) }
 
+    // This is why comparing the two mixes says whether anybody is driven out.
     proof theory.widest_shows_who_is_kept(candidate.after.mix, before, matchups)
     if candidate.playable > playable
         and (not must_keep or candidate.after.mix.plays_all_of(before)) {

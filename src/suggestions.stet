@@ -243,6 +243,8 @@ fn try_effect(matchups: Matchups, before: Mix, goal: Goal, faction: Size, effect
   // Most changes leave the old equilibrium standing, and the faction still losing to it.
   if equilibrium.shuts_out(before, faction, tweaked) { return none }
   after = equilibrium.solve(tweaked).mix
+
+  // This is why comparing the two mixes says whether anybody is driven out.
   proof theory.widest_shows_who_is_kept(after, before, matchups)
   if goal.is_met(faction, before, after) { after } else { none }
 }

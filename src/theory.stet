@@ -89,8 +89,6 @@ pub proof fn widest_plays_what_is_worth_playing(mix: Mix, matchups: Matchups) {
 pub proof fn widest_shows_who_is_kept(after: Mix, before: Mix, matchups: Matchups) {
   require is_widest_equilibrium(before, matchups)
   claim drives_nobody_out(after, matchups) == plays_all_of(after, before)
-
-  widest_plays_what_is_worth_playing(before, matchups)
 }
 
 // No faction that experts play can be called outclassed. If it were, the blend would win more than
