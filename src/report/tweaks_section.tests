@@ -4,12 +4,8 @@ import ../tweaks { Effect }
 
 fn section_of(game: Game, listed: [Tweak], top: Int? = none) -> Text {
   before = equilibrium.solve(game.matchups).mix
-  text(
-    game,
-    assessment.assess(game.matchups, before, listed, must_keep: false),
-    top,
-    round_to: none,
-  )
+  assessed = assessment.assess(game.matchups, before, listed, must_keep: false)
+  text(game, assessed, top, round_to: none)
 }
 
 const even_pair = ",A,B\nA,,50\nB,50,\n"
